@@ -1,0 +1,111 @@
+// How a router picks its next hop for one destination, from what its neighbors have said.
+import ./safety { Advert, LinkCost, improved, is_safe }
+
+// Routers are numbered from 0, and each one is also a destination.
+pub type RouterId = Size
+
+pub data Neighbor {
+  id: RouterId,
+  link_cost: LinkCost,
+  adverts: List<Advert?> = [],  // The update that arrived last, by destination.
+  heard_at: Duration = 0s,
+}
+
+pub fn Neighbor.offer(self, destination: RouterId) -> Advert? { try @adverts.get(destination) }
+
+// `offer` is what the next hop advertised, and `advert` is what this router advertises in turn.
+pub data Route { next_hop: RouterId, offer: Advert, advert: Advert }
+
+pub spec fn is_offered(
+  neighbors: [Neighbor],
+  by_id: Int,
+  destination: RouterId,
+  offer: Advert,
+) -> Bool {
+  any neighbor in neighbors {
+    neighbor.id == by_id and neighbor.offer(destination) == offer
+  }
+}
+
+// A tie goes to the current next hop, so that equal routes don't flap.
+fn cheapest_safe_route(
+  neighbors: [Neighbor],
+  destination: RouterId,
+  record: Advert?,
+  current_hop: RouterId?,
+) -> Route? {
+  claim if result is some(route) {
+    is_offered(neighbors, route.next_hop, destination, route.offer)
+      and is_safe(route.offer, record)
+      and route.offer.beats(route.advert)
+  }
+
+  claim every neighbor in neighbors { is_no_cheaper(neighbor, destination, record, result) }
+
+  var cheapest: Route? = none
+  for at, neighbor in neighbors {
+    invariant if cheapest is some(route) {
+      is_offered(neighbors, route.next_hop, destination, route.offer)
+        and is_safe(route.offer, record)
+        and route.offer.beats(route.advert)
+    }
+
+    invariant every i in 0..at { is_no_cheaper(neighbors[i], destination, record, cheapest) }
+
+    offer = neighbor.offer(destination) else continue
+    if not is_safe(offer, record) { continue }
+    advert = offer.across(neighbor.link_cost)
+    if cheapest is some(rival) {
+      if advert.cost > rival.advert.cost { continue }
+      if advert.cost == rival.advert.cost and current_hop != neighbor.id { continue }
+    }
+
+    cheapest = Route { next_hop: neighbor.id, offer, advert }
+  }
+
+  cheapest
+}
+
+// If this neighbor has a safe offer, then there's a route, and it costs no more.
+spec fn is_no_cheaper(
+  neighbor: Neighbor,
+  destination: RouterId,
+  record: Advert?,
+  route: Route?,
+) -> Bool {
+  if neighbor.offer(destination) is some(offer) and is_safe(offer, record) {
+    route is some(chosen) and chosen.advert.cost <= offer.cost + neighbor.link_cost
+  } else {
+    true
+  }
+}
+
+// What a router knows of one destination.
+pub type Entry { pub readonly record: Advert?, pub readonly route: Route? }
+  // The route in use is safe, and the record already covers what's advertised for it.
+  claim if @route is some(route) {
+    is_safe(route.offer, @record) and not is_safe(route.advert, @record)
+  }
+
+pub fn Entry.without_route(record: Advert?) -> Entry { Entry { record, route: none } }
+
+// Whatever was unsafe for the earlier record is unsafe for the later one.
+pub spec fn is_as_strict(later: Advert?, earlier: Advert?) -> Bool {
+  if earlier is some(was) { later is some(now) and not was.beats(now) } else { true }
+}
+
+// Takes the cheapest safe route, or gives up the route if none is safe. Returns true if what the
+// router advertises has changed.
+pub fn Entry.choose(edit self, neighbors: [Neighbor], destination: RouterId) -> Bool {
+  claim is_as_strict(@record, old @record)
+  claim if @route is some(route) {
+    is_offered(neighbors, route.next_hop, destination, route.offer)
+  }
+
+  claim every neighbor in neighbors { is_no_cheaper(neighbor, destination, old @record, @route) }
+
+  advertised = @route?.advert
+  @route = cheapest_safe_route(neighbors, destination, @record, @route?.next_hop)
+  if @route is some(route) { @record = improved(@record, route.advert) }
+  @route?.advert != advertised
+}

@@ -1,0 +1,37 @@
+// Every test here is about destination 0.
+fn offering(id: RouterId, link_cost: LinkCost, seqno: u8, cost: u8) -> Neighbor {
+  Neighbor { id, link_cost, adverts: [Advert { seqno, cost }] }
+}
+
+test "the cheapest offer wins, counting the link and not the number" {
+  var entry = Entry.without_route(none)
+  expect entry.choose([offering(1, 9, 7, 1), offering(2, 1, 6, 4), offering(3, 2, 7, 4)], 0)
+  expect entry.route?.next_hop == 2
+  expect entry.record == Advert { seqno: 6, cost: 5 }
+}
+
+test "a tie goes to the current next hop" {
+  current = each(1, 2)
+  var entry = Entry.without_route(none)
+  _ = entry.choose([offering(current, 1, 0, 4)], 0)
+  expect not entry.choose([offering(1, 1, 0, 4), offering(2, 1, 0, 4)], 0)
+  expect entry.route?.next_hop == current
+}
+
+test "no route is better than an unsafe one, until a fresher number comes" {
+  var entry = Entry.without_route(none)
+  _ = entry.choose([offering(1, 1, 0, 0)], 0)
+
+  expect entry.choose([Neighbor { id: 1, link_cost: 1 }, offering(2, 1, 0, 2)], 0)
+  expect entry.route is none and entry.record == Advert { seqno: 0, cost: 1 }
+
+  expect entry.choose([offering(2, 1, 1, 2)], 0)
+  expect entry.route?.next_hop == 2 and entry.record == Advert { seqno: 1, cost: 3 }
+}
+
+test "a route that gets dearer leaves the record as it was" {
+  var entry = Entry.without_route(Advert { seqno: 0, cost: 5 })
+  _ = entry.choose([offering(1, 10, 0, 4)], 0)
+  expect entry.route?.advert == Advert { seqno: 0, cost: 14 }
+  expect entry.record == Advert { seqno: 0, cost: 5 }
+}
