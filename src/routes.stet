@@ -89,6 +89,15 @@ pub type Entry { pub readonly record: Advert?, pub readonly route: Route? }
 
 pub fn Entry.without_route(record: Advert?) -> Entry { Entry { record, route: none } }
 
+// If there's a route, its next hop really offers it.
+pub spec fn Entry.follows(self, neighbors: [Neighbor], destination: RouterId) -> Bool {
+  if @route is some(route) {
+    is_offered(neighbors, route.next_hop, destination, route.offer)
+  } else {
+    true
+  }
+}
+
 // Whatever was unsafe for the earlier record is unsafe for the later one.
 pub spec fn is_as_strict(later: Advert?, earlier: Advert?) -> Bool {
   if earlier is some(was) { later is some(now) and not was.beats(now) } else { true }

@@ -1,0 +1,114 @@
+// The rules that one router follows. It has no clock, disk or radio of its own: the caller passes
+// in the time, and after each call has to save `records()` before it sends what was returned.
+import ./routes { Entry, Neighbor, RouterId, is_as_strict }
+import ./safety { Advert, LinkCost, improved }
+
+// Every neighbor gets an update at least this often, which makes up for lost and stale ones.
+pub const update_interval = 4s
+
+// News goes out this soon. Waiting lets one update carry a burst of changes, so that repeated and
+// reordered messages can't multiply from hop to hop.
+pub const trigger_delay = 100ms
+
+// A neighbor's offers are dropped after this much silence, which is three missed updates.
+pub const hold_time = 14s
+
+pub data Link { neighbor: RouterId, cost: LinkCost }
+
+// An update has an item for every destination, which is none if the sender has no route to it.
+pub type Message = update(List<Advert?>)
+
+pub data Packet { from: RouterId, to: RouterId, message: Message }
+
+pub type Router {
+  pub readonly id: RouterId,
+  pub readonly neighbors: List<Neighbor>,
+  pub readonly entries: List<Entry>,  // By destination. The router's own has its number, at cost 0.
+  pub readonly wake_at: Duration,
+}
+  claim @id < @entries.size and @entries[@id].route is none
+  // Every route follows an offer that the router really has.
+  claim every destination, entry in @entries { entry.follows(@neighbors, destination) }
+  // Records never get worse.
+  claim every method {
+    @id == old @id and @entries.size == old @entries.size and every destination, entry in @entries {
+      is_as_strict(entry.record, (old @entries)[destination].record)
+    }
+  }
+
+// Starts a router from the records that it saved, one for each destination. They're all that
+// survives a crash, and the first time they're all none.
+pub fn Router.boot(id: RouterId, links: [Link], records: [Advert?], now: Duration) -> Router {
+  require id < records.size
+  claim result.id == id and result.entries.size == records.size
+  claim every destination, entry in result.entries {
+    is_as_strict(entry.record, records[destination])
+  }
+
+  claim every neighbor in result.neighbors { neighbor.adverts.is_empty() }
+
+  var entries = records.map(record => Entry.without_route(record))
+  entries[id] = Entry.without_route(improved(records[id], Advert { seqno: 0, cost: 0 }))
+  neighbors = links.map(link => Neighbor { id: link.neighbor, link_cost: link.cost })
+  Router { id, neighbors, entries, wake_at: now }
+}
+
+pub fn Router.records(self) -> List<Advert?> { @entries.map(entry => entry.record) }
+
+// Handles a packet, and returns those to send. One that isn't from a neighbor is ignored.
+pub fn Router.receive(edit self, packet: Packet, now: Duration) -> List<Packet> {
+  sender = @neighbors.find_where(neighbor => neighbor.id == packet.from) else return []
+  match packet.message {
+    :update(adverts) => @accept_update(sender, adverts, now)
+  }
+
+  []
+}
+
+// Call this at `wake_at`. It gives up on silent neighbors, and returns an update for each neighbor.
+pub fn Router.wake(edit self, now: Duration) -> List<Packet> {
+  for edit neighbor in @neighbors {
+    if now - neighbor.heard_at >= hold_time { neighbor.adverts.clear() }
+  }
+
+  _ = choose_routes(edit @entries, @neighbors, @id)
+  @wake_at = now + update_interval
+
+  adverts = @adverts()
+  @neighbors.map(neighbor => Packet { from: @id, to: neighbor.id, message: :update(adverts) })
+}
+
+fn Router.adverts(self) -> List<Advert?> {
+  var adverts = @entries.map(entry => entry.route?.advert)
+  adverts[@id] = @entries[@id].record
+  adverts
+}
+
+// A late update may replace a newer one. That's safe, and the next update puts it right.
+fn Router.accept_update(edit self, sender: Size, adverts: [Advert?], now: Duration) {
+  @neighbors[sender].heard_at = now
+  @neighbors[sender].adverts = copy adverts
+  if choose_routes(edit @entries, @neighbors, @id) { @wake_soon(now) }
+}
+
+fn Router.wake_soon(edit self, now: Duration) { @wake_at = min(@wake_at, now + trigger_delay) }
+
+// Returns true if the router has something new to advertise.
+fn choose_routes(edit entries: List<Entry>, neighbors: [Neighbor], own_id: RouterId) -> Bool {
+  claim entries.size == old entries.size
+  claim every destination, entry in entries {
+    if destination == own_id {
+      entry == (old entries)[destination]
+    } else {
+      is_as_strict(entry.record, (old entries)[destination].record)
+        and entry.follows(neighbors, destination)
+    }
+  }
+
+  var has_news = false
+  for destination, edit entry in entries {
+    if destination != own_id and entry.choose(neighbors, destination) { has_news = true }
+  }
+
+  has_news
+}

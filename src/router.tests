@@ -1,0 +1,77 @@
+// The router under test is number 1. Its neighbors are 0 and 2, at a cost of 1 and 5.
+const links: List<Link> = [Link { neighbor: 0, cost: 1 }, Link { neighbor: 2, cost: 5 }]
+
+fn advert(seqno: u8, cost: u8) -> Advert { Advert { seqno, cost } }
+
+// A router that has just sent its first updates.
+fn started() -> Router {
+  var router = Router.boot(1, links, [none, none, none], 0s)
+  _ = router.wake(0s)
+  router
+}
+
+// Gives the router an update whose only item is about destination 0.
+fn Router.hear(edit self, from: RouterId, offer: Advert?, now: Duration) {
+  expect @receive(Packet { from, to: 1, message: :update([offer, none, none]) }, now).is_empty()
+}
+
+fn Router.next_hop(self) -> RouterId? { @entries[0].route?.next_hop }
+
+test "a new router advertises itself to each neighbor, and then waits" {
+  var router = Router.boot(1, links, [none, none, none], 7s)
+  expect router.wake_at == 7s
+
+  message = Message.update([none, advert(0, 0), none])
+  expect router.wake(7s) == [Packet { from: 1, to: 0, message }, Packet { from: 1, to: 2, message }]
+  expect router.wake_at == 11s
+}
+
+test "news is passed on soon, and a repeat isn't news" {
+  var router = started()
+  router.hear(0, advert(3, 0), 1s)
+  expect router.wake_at == 1.1s
+  expect router.wake(1.1s)[1].message == :update([advert(3, 1), advert(0, 0), none])
+
+  router.hear(0, advert(3, 0), 2s)
+  expect router.wake_at == 5.1s
+}
+
+test "a route is dropped when its next hop withdraws it" {
+  var router = started()
+  router.hear(0, advert(0, 0), 1s)
+  router.hear(0, none, 2s)
+  expect router.next_hop() is none
+}
+
+test "a route is dropped after 14 seconds of silence" {
+  var router = started()
+  router.hear(0, advert(0, 0), 1s)
+  _ = router.wake(14.999s)
+  expect router.next_hop() == 0
+  _ = router.wake(15s)
+  expect router.next_hop() is none
+}
+
+test "a stranger's update is ignored" {
+  var router = started()
+  router.hear(9, advert(0, 0), 1s)
+  expect router.next_hop() is none
+}
+
+test "a router never takes a route to itself" {
+  var router = started()
+  _ = router.receive(Packet { from: 0, to: 1, message: :update([none, advert(9, 1), none]) }, 1s)
+  expect router.entries[1].route is none
+}
+
+test "a restarted router turns down an echo of the route that it used to have" {
+  var router = started()
+  router.hear(0, advert(0, 0), 1s)
+
+  router = Router.boot(1, links, router.records(), 2s)
+  expect router.next_hop() is none
+  router.hear(2, advert(0, 6), 3s)
+  expect router.next_hop() is none
+  router.hear(0, advert(0, 0), 4s)
+  expect router.next_hop() == 0
+}
