@@ -1,7 +1,7 @@
 // The rules that one router follows. It has no clock, disk or radio of its own: the caller passes
 // in the time, and after each call has to save `records()` before it sends what was returned.
 import ./routes { Entry, Neighbor, RouterId, is_as_strict }
-import ./safety { Advert, LinkCost, improved }
+import ./safety { Advert, LinkCost, Seqno, improved }
 
 // Every neighbor gets an update at least this often, which makes up for lost and stale ones.
 pub const update_interval = 4s
@@ -15,8 +15,11 @@ pub const hold_time = 14s
 
 pub data Link { neighbor: RouterId, cost: LinkCost }
 
+// Asks for a route to the destination whose number is at least `seqno`.
+pub data Request { destination: RouterId, seqno: Seqno }
+
 // An update has an item for every destination, which is none if the sender has no route to it.
-pub type Message = update(List<Advert?>)
+pub type Message = update(List<Advert?>) | request(Request)
 
 pub data Packet { from: RouterId, to: RouterId, message: Message }
 
@@ -25,6 +28,7 @@ pub type Router {
   pub readonly neighbors: List<Neighbor>,
   pub readonly entries: List<Entry>,  // By destination. The router's own has its number, at cost 0.
   pub readonly wake_at: Duration,
+  forwarded: Set<Request> = Set(),  // Since the router last woke.
 }
   claim @id < @entries.size and @entries[@id].route is none
   // Every route follows an offer that the router really has.
@@ -59,29 +63,66 @@ pub fn Router.records(self) -> List<Advert?> { @entries.map(entry => entry.recor
 pub fn Router.receive(edit self, packet: Packet, now: Duration) -> List<Packet> {
   sender = @neighbors.find_where(neighbor => neighbor.id == packet.from) else return []
   match packet.message {
-    :update(adverts) => @accept_update(sender, adverts, now)
+    :update(adverts) => {
+      @accept_update(sender, adverts, now)
+      []
+    }
+    :request(request) => @answer(request, now)
   }
-
-  []
 }
 
-// Call this at `wake_at`. It gives up on silent neighbors, and returns an update for each neighbor.
+// Call this at `wake_at`. It gives up on silent neighbors, and returns an update for each neighbor
+// and a request for each number that it needs. So a request that's lost is made again next time.
 pub fn Router.wake(edit self, now: Duration) -> List<Packet> {
+  // For each other destination, it now has a route as cheap as any offer, or else it's asking.
+  claim every destination, entry in @entries {
+    destination == @id
+      or entry.is_cheapest(@neighbors, destination)
+      or asks_for(result, destination)
+  }
+
   for edit neighbor in @neighbors {
     if now - neighbor.heard_at >= hold_time { neighbor.adverts.clear() }
   }
 
   _ = choose_routes(edit @entries, @neighbors, @id)
+  @forwarded.clear()
   @wake_at = now + update_interval
+  @updates() + @requests()
+}
 
-  adverts = @adverts()
+spec fn asks_for(packets: [Packet], destination: RouterId) -> Bool {
+  any packet in packets {
+    packet.message is :request(request) and request.destination == destination
+  }
+}
+
+fn Router.updates(self) -> List<Packet> {
+  adverts = List.filled_by(@entries.size, destination => @advert(destination))
   @neighbors.map(neighbor => Packet { from: @id, to: neighbor.id, message: :update(adverts) })
 }
 
-fn Router.adverts(self) -> List<Advert?> {
-  var adverts = @entries.map(entry => entry.route?.advert)
-  adverts[@id] = @entries[@id].record
-  adverts
+fn Router.requests(self) -> List<Packet> {
+  claim every destination, entry in @entries {
+    if destination != @id and entry.is_cheapest_safe(@neighbors, destination) {
+      entry.is_cheapest(@neighbors, destination) or asks_for(result, destination)
+    }
+  }
+
+  var packets = List<Packet>()
+  for destination, entry in @entries {
+    if destination == @id { continue }
+    need = entry.need(@neighbors, destination) else continue
+    request = Request { destination, seqno: need.seqno }
+    packets.push(Packet { from: @id, to: need.neighbor, message: :request(request) })
+  }
+
+  packets
+}
+
+fn Router.advert(self, destination: RouterId) -> Advert? {
+  entry = try @entries.get(destination)
+  if destination == @id { entry.record } else { entry.route?.advert }
 }
 
 // A late update may replace a newer one. That's safe, and the next update puts it right.
@@ -89,6 +130,28 @@ fn Router.accept_update(edit self, sender: Size, adverts: [Advert?], now: Durati
   @neighbors[sender].heard_at = now
   @neighbors[sender].adverts = copy adverts
   if choose_routes(edit @entries, @neighbors, @id) { @wake_soon(now) }
+}
+
+// A request travels along next hops until it reaches a router whose number is fresh enough, or the
+// destination, which raises its own. The answer comes back in ordinary updates.
+fn Router.answer(edit self, request: Request, now: Duration) -> List<Packet> {
+  if request.destination == @id {
+    raised = improved(@entries[@id].record, Advert { seqno: request.seqno, cost: 0 })
+    @entries[@id] = Entry.without_route(raised)
+    @wake_soon(now)
+    return []
+  }
+
+  route = @entries.get(request.destination)?.route else return []
+  if route.advert.seqno >= request.seqno {
+    @wake_soon(now)
+    return []
+  }
+
+  // Without this, a request could double at each hop of a network that repeats messages.
+  if @forwarded.has(request) { return [] }
+  @forwarded.add(request)
+  [Packet { from: @id, to: route.next_hop, message: :request(request) }]
 }
 
 fn Router.wake_soon(edit self, now: Duration) { @wake_at = min(@wake_at, now + trigger_delay) }
@@ -102,6 +165,7 @@ fn choose_routes(edit entries: List<Entry>, neighbors: [Neighbor], own_id: Route
     } else {
       is_as_strict(entry.record, (old entries)[destination].record)
         and entry.follows(neighbors, destination)
+        and entry.is_cheapest_safe(neighbors, destination)
     }
   }
 

@@ -75,3 +75,68 @@ test "a restarted router turns down an echo of the route that it used to have" {
   router.hear(0, advert(0, 0), 4s)
   expect router.next_hop() == 0
 }
+
+fn asking(from: RouterId, to: RouterId, destination: RouterId, seqno: Seqno) -> Packet {
+  Packet { from, to, message: :request(Request { destination, seqno }) }
+}
+
+fn Router.asks(edit self, now: Duration) -> List<Packet> {
+  @wake(now).filter(packet => packet.message is :request(_))
+}
+
+test "a router with only unsafe offers keeps asking until a fresher number comes" {
+  var router = started()
+  router.hear(0, advert(3, 0), 1s)
+  router.hear(2, advert(3, 4), 1s)
+  expect router.asks(1.1s).is_empty()
+
+  router.hear(0, none, 2s)
+  expect router.asks(2.1s) == [asking(1, 2, 0, 4)]
+  expect router.asks(6.1s) == [asking(1, 2, 0, 4)]
+
+  router.hear(2, advert(4, 4), 7s)
+  expect router.next_hop() == 2 and router.asks(7.1s).is_empty()
+}
+
+test "a router with no offers has nobody to ask" {
+  var router = started()
+  router.hear(0, advert(3, 0), 1s)
+  router.hear(0, none, 2s)
+  expect router.asks(2.1s).is_empty()
+}
+
+test "a router keeps its route while it asks about a cheaper one" {
+  var router = Router.boot(1, links, [advert(3, 2), none, none], 0s)
+  router.hear(2, advert(3, 1), 1s)
+  router.hear(0, advert(3, 2), 1s)
+  expect router.asks(1.1s) == [asking(1, 0, 0, 4)]
+  expect router.next_hop() == 2
+}
+
+test "a request goes to the next hop, once each time that the router wakes" {
+  var router = started()
+  expect router.receive(asking(2, 1, 0, 4), 1s).is_empty()
+
+  router.hear(0, advert(3, 0), 1s)
+  expect router.receive(asking(2, 1, 0, 4), 1s) == [asking(1, 0, 0, 4)]
+  expect router.receive(asking(2, 1, 0, 4), 1s).is_empty()
+  _ = router.wake(1.1s)
+  expect router.receive(asking(2, 1, 0, 4), 2s) == [asking(1, 0, 0, 4)]
+}
+
+test "a router whose route is fresh enough answers a request itself" {
+  var router = started()
+  router.hear(0, advert(4, 0), 1s)
+  _ = router.wake(1.1s)
+  expect router.receive(asking(2, 1, 0, 4), 2s).is_empty()
+  expect router.wake_at == 2.1s
+}
+
+test "a destination raises its number once, and a late request or a restart doesn't lower it" {
+  var router = started()
+  for seqno in [1, 2, 2, 1] { expect router.receive(asking(2, 1, 1, seqno), 1s).is_empty() }
+  expect router.wake_at == 1.1s
+
+  router = Router.boot(1, links, router.records(), 2s)
+  expect router.wake(2s)[0].message == :update([none, advert(2, 0), none])
+}

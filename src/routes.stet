@@ -1,5 +1,5 @@
 // How a router picks its next hop for one destination, from what its neighbors have said.
-import ./safety { Advert, LinkCost, improved, is_safe }
+import ./safety { Advert, LinkCost, Seqno, improved, is_safe, seqno_needed }
 
 // Routers are numbered from 0, and each one is also a destination.
 pub type RouterId = Size
@@ -16,15 +16,12 @@ pub fn Neighbor.offer(self, destination: RouterId) -> Advert? { try @adverts.get
 // `offer` is what the next hop advertised, and `advert` is what this router advertises in turn.
 pub data Route { next_hop: RouterId, offer: Advert, advert: Advert }
 
-pub spec fn is_offered(
-  neighbors: [Neighbor],
-  by_id: Int,
-  destination: RouterId,
-  offer: Advert,
-) -> Bool {
-  any neighbor in neighbors {
-    neighbor.id == by_id and neighbor.offer(destination) == offer
-  }
+// The route follows this neighbor's offer, and adds the cost of its link.
+pub spec fn Route.is_through(self, neighbor: Neighbor, destination: RouterId) -> Bool {
+  @next_hop == neighbor.id
+    and neighbor.offer(destination) == @offer
+    and @advert.seqno == @offer.seqno
+    and @advert.cost == @offer.cost + neighbor.link_cost
 }
 
 // A tie goes to the current next hop, so that equal routes don't flap.
@@ -35,9 +32,8 @@ fn cheapest_safe_route(
   current_hop: RouterId?,
 ) -> Route? {
   claim if result is some(route) {
-    is_offered(neighbors, route.next_hop, destination, route.offer)
-      and is_safe(route.offer, record)
-      and route.offer.beats(route.advert)
+    is_safe(route.offer, record)
+      and any neighbor in neighbors { route.is_through(neighbor, destination) }
   }
 
   claim every neighbor in neighbors { is_no_cheaper(neighbor, destination, record, result) }
@@ -45,9 +41,8 @@ fn cheapest_safe_route(
   var cheapest: Route? = none
   for at, neighbor in neighbors {
     invariant if cheapest is some(route) {
-      is_offered(neighbors, route.next_hop, destination, route.offer)
-        and is_safe(route.offer, record)
-        and route.offer.beats(route.advert)
+      is_safe(route.offer, record)
+        and any other in neighbors { route.is_through(other, destination) }
     }
 
     invariant every i in 0..at { is_no_cheaper(neighbors[i], destination, record, cheapest) }
@@ -92,7 +87,7 @@ pub fn Entry.without_route(record: Advert?) -> Entry { Entry { record, route: no
 // If there's a route, its next hop really offers it.
 pub spec fn Entry.follows(self, neighbors: [Neighbor], destination: RouterId) -> Bool {
   if @route is some(route) {
-    is_offered(neighbors, route.next_hop, destination, route.offer)
+    any neighbor in neighbors { route.is_through(neighbor, destination) }
   } else {
     true
   }
@@ -108,13 +103,39 @@ pub spec fn is_as_strict(later: Advert?, earlier: Advert?) -> Bool {
 pub fn Entry.choose(edit self, neighbors: [Neighbor], destination: RouterId) -> Bool {
   claim is_as_strict(@record, old @record)
   claim if @route is some(route) {
-    is_offered(neighbors, route.next_hop, destination, route.offer)
+    any neighbor in neighbors { route.is_through(neighbor, destination) }
   }
 
-  claim every neighbor in neighbors { is_no_cheaper(neighbor, destination, old @record, @route) }
+  claim @is_cheapest_safe(neighbors, destination)
 
   advertised = @route?.advert
   @route = cheapest_safe_route(neighbors, destination, @record, @route?.next_hop)
   if @route is some(route) { @record = improved(@record, route.advert) }
   @route?.advert != advertised
+}
+
+// A neighbor's offer that would be worth taking, if it had this number.
+pub data Need { neighbor: RouterId, seqno: Seqno }
+
+// A router needs a fresher number if its cheapest offer is unsafe, and it has no route as cheap.
+pub fn Entry.need(self, neighbors: [Neighbor], destination: RouterId) -> Need? {
+  claim if result is none and @is_cheapest_safe(neighbors, destination) {
+    @is_cheapest(neighbors, destination)
+  }
+
+  record = try @record
+  cheapest = try cheapest_safe_route(neighbors, destination, none, none)
+  if is_safe(cheapest.offer, record) { return none }
+  if @route is some(route) and route.advert.cost <= cheapest.advert.cost { return none }
+  Need { neighbor: cheapest.next_hop, seqno: seqno_needed(cheapest.offer.cost, record) }
+}
+
+// There's a route if any offer is safe, and none of those offers is cheaper.
+pub spec fn Entry.is_cheapest_safe(self, neighbors: [Neighbor], destination: RouterId) -> Bool {
+  every neighbor in neighbors { is_no_cheaper(neighbor, destination, @record, @route) }
+}
+
+// There's a route if there's any offer at all, and no offer is cheaper.
+pub spec fn Entry.is_cheapest(self, neighbors: [Neighbor], destination: RouterId) -> Bool {
+  every neighbor in neighbors { is_no_cheaper(neighbor, destination, none, @route) }
 }
