@@ -3,7 +3,7 @@
 // in any order and with any clock.
 import ./router { Link, Packet, Router }
 import ./routes { Route, RouterId }
-import ./safety { Advert }
+import ./safety { Advert, is_safe }
 
 pub type PacketId = Int
 
@@ -14,6 +14,87 @@ pub type Network {
   nodes: List<Node>,
   in_flight: Map<PacketId, Packet> = Map(),
   next_packet: PacketId = 0,
+}
+  claim every id, node in @nodes {
+    if node is :running(router) { router.id == id }
+  }
+  // Nothing that a router has heard, or has yet to hear, beats the record of the one that said it.
+  claim every node in @nodes {
+    if node is :running(router) { has_heard_only_truth(@nodes, router) }
+  }
+  claim every _, packet in @in_flight { is_truthful(@nodes, packet) }
+  // What was unsafe for a router stays unsafe, through crashes, restarts and everything else.
+  claim every method { keeps_refusing(old @nodes, @nodes) }
+
+spec fn record_of(nodes: [Node], id: RouterId, destination: RouterId) -> Advert? {
+  match try nodes.get(id) {
+    :running(router) => (try router.entries.get(destination)).record
+    :crashed(records) => try records.get(destination)
+  }
+}
+
+spec fn refuses(nodes: [Node], id: RouterId, destination: RouterId, advert: Advert) -> Bool {
+  not is_safe(advert, record_of(nodes, id, destination))
+}
+
+spec fn keeps_refusing(before: [Node], after: [Node]) -> Bool {
+  every id: RouterId, destination: RouterId, advert: Advert {
+    if refuses(before, id, destination, advert) { refuses(after, id, destination, advert) }
+  }
+}
+
+spec fn has_heard_only_truth(nodes: [Node], router: Router) -> Bool {
+  every from: RouterId, destination: RouterId, advert: Advert {
+    if router.has_heard(from, destination, advert) { refuses(nodes, from, destination, advert) }
+  }
+}
+
+spec fn is_truthful(nodes: [Node], packet: Packet) -> Bool {
+  every destination: RouterId, advert: Advert {
+    if packet.offers(destination, advert) { refuses(nodes, packet.from, destination, advert) }
+  }
+}
+
+// Each router on the path has the following one as its next hop for the destination.
+pub spec fn Network.forwards_along(self, path: [RouterId], destination: RouterId) -> Bool {
+  every i in 1..path.size { @route(path[i - 1], destination)?.next_hop == path[i] }
+}
+
+// Following next hops never leads back to where it started, in any state that a Network can reach.
+pub proof fn never_loops(network: Network, path: [RouterId], destination: RouterId) {
+  require path.size >= 2 and network.forwards_along(path, destination)
+  claim path[path.size - 1] != path[0]
+
+  records_improve_along(network, path, destination)
+}
+
+spec fn is_ahead(nodes: [Node], id: RouterId, behind: RouterId, destination: RouterId) -> Bool {
+  record_of(nodes, id, destination) is some(better)
+    and record_of(nodes, behind, destination) is some(worse)
+    and better.beats(worse)
+}
+
+// The next hop's record is at least as good as its offer, and that offer beats this router's
+// record.
+proof fn next_hop_is_ahead(network: Network, id: RouterId, destination: RouterId) {
+  claim if network.route(id, destination) is some(route) {
+    is_ahead(network.nodes, route.next_hop, id, destination)
+  }
+
+  if network.route(id, destination) is some(route) and network.nodes[id] is :running(router) {
+    prove router.has_heard(route.next_hop, destination, route.offer)
+    prove refuses(network.nodes, route.next_hop, destination, route.offer)
+  }
+}
+
+proof fn records_improve_along(network: Network, path: [RouterId], destination: RouterId) {
+  require path.size >= 2 and network.forwards_along(path, destination)
+  claim is_ahead(network.nodes, path[path.size - 1], path[0], destination)
+
+  next_hop_is_ahead(network, path[path.size - 2], destination)
+  if path.size > 2 {
+    records_improve_along(network, path[..path.size - 1], destination)
+  }
 }
 
 // Every router starts out switched off, with nothing saved.
@@ -74,12 +155,16 @@ pub fn Network.lose(edit self, id: PacketId) { _ = @in_flight.swap_remove(id) }
 pub fn Network.repeat(edit self, id: PacketId) -> PacketId { @launch(@packet(id)) }
 
 fn Network.send(edit self, take packets: List<Packet>) -> List<PacketId> {
+  proved require every packet in packets { is_truthful(@nodes, packet) }
+
   var ids = List<PacketId>()
   for packet in take packets { ids.push(@launch(packet)) }
   ids
 }
 
 fn Network.launch(edit self, take packet: Packet) -> PacketId {
+  proved require is_truthful(@nodes, packet)
+
   id = @next_packet
   @in_flight[id] = packet
   @next_packet += 1

@@ -1,7 +1,7 @@
 // The rules that one router follows. It has no clock, disk or radio of its own: the caller passes
 // in the time, and after each call has to save `records()` before it sends what was returned.
 import ./routes { Entry, Neighbor, RouterId, is_as_strict }
-import ./safety { Advert, LinkCost, Seqno, improved }
+import ./safety { Advert, LinkCost, Seqno, improved, is_safe }
 
 // Every neighbor gets an update at least this often, which makes up for lost and stale ones.
 pub const update_interval = 4s
@@ -23,6 +23,10 @@ pub type Message = update(List<Advert?>) | request(Request)
 
 pub data Packet { from: RouterId, to: RouterId, message: Message }
 
+pub spec fn Packet.offers(self, destination: RouterId, advert: Advert) -> Bool {
+  @message is :update(adverts) and destination < adverts.size and adverts[destination] == advert
+}
+
 pub type Router {
   pub readonly id: RouterId,
   pub readonly neighbors: List<Neighbor>,
@@ -39,6 +43,21 @@ pub type Router {
       is_as_strict(entry.record, (old @entries)[destination].record)
     }
   }
+
+pub spec fn Router.has_heard(self, from: RouterId, destination: RouterId, advert: Advert) -> Bool {
+  any neighbor in @neighbors {
+    neighbor.id == from and neighbor.offer(destination) == advert
+  }
+}
+
+// The packet is this router's, and advertises nothing that beats its records.
+pub spec fn Router.stands_behind(self, packet: Packet) -> Bool {
+  packet.from == @id and every destination: RouterId, advert: Advert {
+    if packet.offers(destination, advert) {
+      destination < @entries.size and not is_safe(advert, @entries[destination].record)
+    }
+  }
+}
 
 // Starts a router from the records that it saved, one for each destination. They're all that
 // survives a crash, and the first time they're all none.
@@ -61,6 +80,14 @@ pub fn Router.records(self) -> List<Advert?> { @entries.map(entry => entry.recor
 
 // Handles a packet, and returns those to send. One that isn't from a neighbor is ignored.
 pub fn Router.receive(edit self, packet: Packet, now: Duration) -> List<Packet> {
+  claim every reply in result { @stands_behind(reply) }
+  claim every from: RouterId, destination: RouterId, advert: Advert {
+    if @has_heard(from, destination, advert) {
+      (old self).has_heard(from, destination, advert)
+        or (from == packet.from and packet.offers(destination, advert))
+    }
+  }
+
   sender = @neighbors.find_where(neighbor => neighbor.id == packet.from) else return []
   match packet.message {
     :update(adverts) => {
@@ -74,6 +101,11 @@ pub fn Router.receive(edit self, packet: Packet, now: Duration) -> List<Packet> 
 // Call this at `wake_at`. It gives up on silent neighbors, and returns an update for each neighbor
 // and a request for each number that it needs. So a request that's lost is made again next time.
 pub fn Router.wake(edit self, now: Duration) -> List<Packet> {
+  claim every packet in result { @stands_behind(packet) }
+  claim every from: RouterId, destination: RouterId, advert: Advert {
+    if @has_heard(from, destination, advert) { (old self).has_heard(from, destination, advert) }
+  }
+
   // For each other destination, it now has a route as cheap as any offer, or else it's asking.
   claim every destination, entry in @entries {
     destination == @id
@@ -98,11 +130,14 @@ spec fn asks_for(packets: [Packet], destination: RouterId) -> Bool {
 }
 
 fn Router.updates(self) -> List<Packet> {
+  claim every packet in result { @stands_behind(packet) }
+
   adverts = List.filled_by(@entries.size, destination => @advert(destination))
   @neighbors.map(neighbor => Packet { from: @id, to: neighbor.id, message: :update(adverts) })
 }
 
 fn Router.requests(self) -> List<Packet> {
+  claim every packet in result { packet.from == @id and packet.message is :request(_) }
   claim every destination, entry in @entries {
     if destination != @id and entry.is_cheapest_safe(@neighbors, destination) {
       entry.is_cheapest(@neighbors, destination) or asks_for(result, destination)
