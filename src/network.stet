@@ -97,6 +97,12 @@ proof fn records_improve_along(network: Network, path: [RouterId], destination: 
   }
 }
 
+// The simulator's loop check relies on this, since it only looks again at the router that acted.
+spec fn changes_only(id: RouterId, before: [Node], after: [Node]) -> Bool {
+  after.size == before.size
+    and every other, node in after { other == id or identical(node, before[other]) }
+}
+
 // Every router starts out switched off, with nothing saved.
 pub fn Network.new(take links: List<List<Link>>) -> Network {
   nothing_saved: List<Advert?> = List.filled(links.size, none)
@@ -124,11 +130,15 @@ pub fn Network.packet(self, id: PacketId) -> read Packet {
 // A router saves its records within each step, before its packets leave. So a crash in the middle
 // of a step is like one just before or just after it, with some packets lost.
 pub fn Network.crash(edit self, id: RouterId) {
+  claim changes_only(id, old @nodes, @nodes)
+
   if @nodes[id] is :running(router) { @nodes[id] = :crashed(router.records()) }
 }
 
 // Starts a router if it's down.
 pub fn Network.boot(edit self, id: RouterId, now: Duration) {
+  claim changes_only(id, old @nodes, @nodes)
+
   if @nodes[id] is :crashed(records) {
     @nodes[id] = :running(Router.boot(id, @links[id], records, now))
   }
@@ -136,6 +146,8 @@ pub fn Network.boot(edit self, id: RouterId, now: Duration) {
 
 // Returns the packets that the router sent, as `deliver` does.
 pub fn Network.wake(edit self, id: RouterId, now: Duration) -> List<PacketId> {
+  claim changes_only(id, old @nodes, @nodes)
+
   :running(router) = edit @nodes[id] else return []
   packets = router.wake(now)
   @send(packets)
@@ -143,6 +155,8 @@ pub fn Network.wake(edit self, id: RouterId, now: Duration) -> List<PacketId> {
 
 // A packet for a router that's down is lost.
 pub fn Network.deliver(edit self, id: PacketId, now: Duration) -> List<PacketId> {
+  claim (old @in_flight).get(id) is some(packet) and changes_only(packet.to, old @nodes, @nodes)
+
   packet = @in_flight.swap_remove(id) else panic("the packet is still in flight")
   :running(router) = edit @nodes[packet.to] else return []
   replies = router.receive(packet, now)

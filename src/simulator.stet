@@ -1,0 +1,147 @@
+// Runs a network against a simulated clock, and checks it for loops after every event.
+import ./monitor { Loop, Monitor }
+import ./network { Network, PacketId }
+import ./routes { Route, RouterId }
+import ./topology { Topology }
+
+// How long a healthy link takes to carry a packet.
+const latency = 10ms
+
+// A broken promise of the routing rules.
+pub type Violation = forwarding_loop(Loop)
+
+type Event = wake(RouterId) | arrive(PacketId)
+
+// Events that are due at the same time happen in the order that they were scheduled.
+type Scheduled { at: Duration, order: Int, event: Event }
+
+fn is_earlier(a: Scheduled, b: Scheduled) -> Bool { (a.at, a.order) < (b.at, b.order) }
+
+// One direction of a link.
+type Channel { is_up: Bool = true }
+
+pub type Simulator {
+  pub readonly topology: Topology,
+  pub readonly now: Duration = 0s,
+  pub readonly events_checked: Int = 0,
+  network: Network,
+  monitor: Monitor,
+  channels: Map<(RouterId, RouterId), Channel>,
+  agenda: Heap<Scheduled> = Heap(),
+  next_order: Int = 0,
+}
+
+// Every router is running, but nothing has been sent yet.
+pub fn Simulator.new(take topology: Topology) -> Simulator {
+  var channels = Map<(RouterId, RouterId), Channel>()
+  for from, links in topology.links {
+    for link in links { channels[(from, link.neighbor)] = Channel {} }
+  }
+
+  network = Network.new(topology.links)
+  var simulator = Simulator { monitor: Monitor.new(network.size()), network, channels, topology }
+  for id in 0..simulator.size() { simulator.boot(id) }
+  simulator
+}
+
+pub fn Simulator.size(self) -> Size { @network.size() }
+
+pub fn Simulator.is_running(self, id: RouterId) -> Bool { @network.is_running(id) }
+
+pub fn Simulator.route(self, id: RouterId, destination: RouterId) -> Route? {
+  @network.route(id, destination)
+}
+
+pub fn Simulator.is_link_up(self, a: RouterId, b: RouterId) -> Bool { @channels[(a, b)].is_up }
+
+// The routers at its ends aren't told.
+pub fn Simulator.set_link(edit self, a: RouterId, b: RouterId, is_up: Bool) {
+  @channels[(a, b)].is_up = is_up
+  @channels[(b, a)].is_up = is_up
+}
+
+// The packets that it has already sent are still delivered.
+pub fn Simulator.crash(edit self, id: RouterId) {
+  @network.crash(id)
+  @check(id)
+}
+
+// A router that's running is crashed first.
+pub fn Simulator.restart(edit self, id: RouterId) {
+  if @is_running(id) { @crash(id) }
+  @boot(id)
+  @check(id)
+}
+
+pub fn Simulator.run_for(edit self, duration: Duration) {
+  require duration >= 0s
+
+  end = @now + duration
+  while @agenda.peek() is some(first) and first.at <= end {
+    next = @agenda.pop(is_earlier) else panic("the agenda has a first item")
+    @now = next.at
+    match next.event {
+      :wake(id) => @wake(id)
+      :arrive(packet) => @arrive(packet)
+    }
+  }
+
+  @now = end
+}
+
+fn Simulator.boot(edit self, id: RouterId) {
+  @network.boot(id, @now)
+  @schedule_wake(id)
+}
+
+fn Simulator.wake(edit self, id: RouterId) {
+  // The router may have moved its timer, or crashed, since this was scheduled.
+  if @network.wake_at(id) != @now { return }
+
+  sent = @network.wake(id, @now)
+  @check(id)
+  @schedule_wake(id)
+  for packet in sent { @transmit(packet) }
+}
+
+fn Simulator.arrive(edit self, packet: PacketId) {
+  (from, to) = @ends(packet)
+  if not @is_link_up(from, to) or not @is_running(to) { return @network.lose(packet) }
+
+  timer = @network.wake_at(to)
+  sent = @network.deliver(packet, @now)
+  @check(to)
+  if @network.wake_at(to) != timer { @schedule_wake(to) }
+  for reply in sent { @transmit(reply) }
+}
+
+fn Simulator.transmit(edit self, packet: PacketId) {
+  channel = @channels[@ends(packet)]
+  if not channel.is_up { return @network.lose(packet) }
+  @schedule(@now + latency, :arrive(packet))
+}
+
+fn Simulator.ends(self, id: PacketId) -> (RouterId, RouterId) {
+  packet = @network.packet(id)
+  (packet.from, packet.to)
+}
+
+fn Simulator.schedule_wake(edit self, id: RouterId) {
+  if @network.wake_at(id) is some(at) { @schedule(at, :wake(id)) }
+}
+
+fn Simulator.schedule(edit self, at: Duration, event: Event) {
+  @agenda.push(Scheduled { at, order: @next_order, event }, is_earlier)
+  @next_order += 1
+}
+
+// Runs after each event at a router. An event can't change any other router's routes.
+fn Simulator.check(edit self, id: RouterId) {
+  @events_checked += 1
+  for destination in 0..@size() {
+    if not @monitor.note(id, destination, @route(id, destination)) { continue }
+    if @monitor.loop_through(id, destination) is some(found) {
+      fail Violation.forwarding_loop(found)
+    }
+  }
+}

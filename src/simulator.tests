@@ -1,0 +1,74 @@
+import ./safety { Advert, LinkCost }
+
+fn topology_of(size: Size, links: [(RouterId, RouterId, LinkCost)]) -> Topology {
+  var topology = Topology.new()
+  for id in 0..size { _ = topology.router("r{id}") }
+  for (a, b, cost) in links { topology.link(a, b, cost) }
+  topology
+}
+
+// Router 2 reaches 0 through 1, and has a dear link to it as well. It has run for one second.
+fn triangle() -> Simulator {
+  var simulator = Simulator.new(topology_of(3, [(0, 1, 1), (1, 2, 1), (0, 2, 5)]))
+  simulator.run_for(1s)
+  simulator
+}
+
+fn Simulator.next_hop(self, id: RouterId, destination: RouterId) -> RouterId? {
+  @route(id, destination)?.next_hop
+}
+
+test "news takes 10ms to cross a link, and waits 100ms at each router" {
+  var simulator = Simulator.new(topology_of(3, [(0, 1, 1), (1, 2, 1)]))
+  simulator.run_for(119ms)
+  expect simulator.next_hop(1, 0) == 0 and simulator.next_hop(2, 0) is none
+  simulator.run_for(1ms)
+  expect simulator.next_hop(2, 0) == 1
+}
+
+test "a failed link is noticed by its silence, and routed around with a fresher number" {
+  var simulator = triangle()
+  simulator.set_link(0, 1, is_up: false)
+  simulator.run_for(13s)
+  expect simulator.next_hop(1, 0) == 0
+
+  simulator.run_for(5s)
+  expect simulator.next_hop(1, 0) == 2
+  expect simulator.route(1, 0)?.advert == Advert { seqno: 1, cost: 6 }
+
+  simulator.set_link(0, 1, is_up: true)
+  simulator.run_for(5s)
+  expect simulator.next_hop(1, 0) == 0 and simulator.next_hop(2, 0) == 1
+}
+
+test "routes to a crashed router go away, and come back when it restarts" {
+  var simulator = triangle()
+  simulator.crash(0)
+  simulator.run_for(20s)
+  expect simulator.route(1, 0) is none and simulator.route(2, 0) is none
+
+  simulator.restart(0)
+  simulator.run_for(1s)
+  expect simulator.next_hop(2, 0) == 1 and simulator.next_hop(0, 2) == 1
+}
+
+test "a packet is lost if its link is down when it leaves, or when it arrives" {
+  is_up_at_first = each(true, false)
+  var simulator = Simulator.new(topology_of(2, [(0, 1, 1)]))
+  simulator.set_link(0, 1, is_up_at_first)
+  simulator.run_for(5ms)
+  simulator.set_link(0, 1, not is_up_at_first)
+  simulator.run_for(1s)
+  expect simulator.route(0, 1) is none and simulator.route(1, 0) is none
+}
+
+// The rules can't make a loop, so this plants half of one in the monitor.
+test "the run stops at the very event that closes a loop" {
+  var simulator = Simulator.new(topology_of(3, [(0, 1, 1), (1, 2, 1)]))
+  simulator.run_for(119ms)
+  advert = Advert { seqno: 0, cost: 0 }
+  _ = simulator.monitor.note(1, 0, Route { next_hop: 2, offer: advert, advert })
+
+  expect simulator.run_for(1m) fails :forwarding_loop(Loop { destination: 0, hops: [2, 1, 2] })
+  expect simulator.now == 120ms
+}
