@@ -1,11 +1,10 @@
 // Runs a network against a simulated clock, and checks it for loops after every event.
+import random { Rng }
+import ./faults { Fault, Faults }
 import ./monitor { Loop, Monitor }
 import ./network { Network, PacketId }
 import ./routes { Route, RouterId }
 import ./topology { Topology }
-
-// How long a healthy link takes to carry a packet.
-const latency = 10ms
 
 // A broken promise of the routing rules.
 pub type Violation = forwarding_loop(Loop)
@@ -18,7 +17,7 @@ type Scheduled { at: Duration, order: Int, event: Event }
 fn is_earlier(a: Scheduled, b: Scheduled) -> Bool { (a.at, a.order) < (b.at, b.order) }
 
 // One direction of a link.
-type Channel { is_up: Bool = true }
+type Channel { is_up: Bool = true, faults: Faults = Faults {} }
 
 pub type Simulator {
   pub readonly topology: Topology,
@@ -27,19 +26,21 @@ pub type Simulator {
   network: Network,
   monitor: Monitor,
   channels: Map<(RouterId, RouterId), Channel>,
+  rng: Rng,
   agenda: Heap<Scheduled> = Heap(),
   next_order: Int = 0,
 }
 
 // Every router is running, but nothing has been sent yet.
-pub fn Simulator.new(take topology: Topology) -> Simulator {
+pub fn Simulator.new(take topology: Topology, seed: Int) -> Simulator {
   var channels = Map<(RouterId, RouterId), Channel>()
   for from, links in topology.links {
     for link in links { channels[(from, link.neighbor)] = Channel {} }
   }
 
   network = Network.new(topology.links)
-  var simulator = Simulator { monitor: Monitor.new(network.size()), network, channels, topology }
+  monitor = Monitor.new(network.size())
+  var simulator = Simulator { topology, network, monitor, channels, rng: random.new(seed) }
   for id in 0..simulator.size() { simulator.boot(id) }
   simulator
 }
@@ -58,6 +59,15 @@ pub fn Simulator.is_link_up(self, a: RouterId, b: RouterId) -> Bool { @channels[
 pub fn Simulator.set_link(edit self, a: RouterId, b: RouterId, is_up: Bool) {
   @channels[(a, b)].is_up = is_up
   @channels[(b, a)].is_up = is_up
+}
+
+// A fault applies to the packets that are sent from now on.
+pub fn Simulator.set_fault(edit self, fault: Fault, from: RouterId, to: RouterId) {
+  @channels[(from, to)].faults.set(fault)
+}
+
+pub fn Simulator.set_fault_everywhere(edit self, fault: Fault) {
+  for _, edit channel in @channels { channel.faults.set(fault) }
 }
 
 // The packets that it has already sent are still delivered.
@@ -117,8 +127,16 @@ fn Simulator.arrive(edit self, packet: PacketId) {
 
 fn Simulator.transmit(edit self, packet: PacketId) {
   channel = @channels[@ends(packet)]
-  if not channel.is_up { return @network.lose(packet) }
-  @schedule(@now + latency, :arrive(packet))
+  fate = if channel.is_up { channel.faults.fate(edit @rng) } else { :lost }
+  match fate {
+    :lost => @network.lose(packet)
+    :once(after) => @schedule(@now + after, :arrive(packet))
+    :twice(after, again_after) => {
+      duplicate = @network.repeat(packet)
+      @schedule(@now + after, :arrive(packet))
+      @schedule(@now + again_after, :arrive(duplicate))
+    }
+  }
 }
 
 fn Simulator.ends(self, id: PacketId) -> (RouterId, RouterId) {

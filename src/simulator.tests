@@ -1,3 +1,4 @@
+import ./faults { Delay }
 import ./safety { Advert, LinkCost }
 
 fn topology_of(size: Size, links: [(RouterId, RouterId, LinkCost)]) -> Topology {
@@ -9,7 +10,7 @@ fn topology_of(size: Size, links: [(RouterId, RouterId, LinkCost)]) -> Topology 
 
 // Router 2 reaches 0 through 1, and has a dear link to it as well. It has run for one second.
 fn triangle() -> Simulator {
-  var simulator = Simulator.new(topology_of(3, [(0, 1, 1), (1, 2, 1), (0, 2, 5)]))
+  var simulator = Simulator.new(topology_of(3, [(0, 1, 1), (1, 2, 1), (0, 2, 5)]), seed: 0)
   simulator.run_for(1s)
   simulator
 }
@@ -19,7 +20,7 @@ fn Simulator.next_hop(self, id: RouterId, destination: RouterId) -> RouterId? {
 }
 
 test "news takes 10ms to cross a link, and waits 100ms at each router" {
-  var simulator = Simulator.new(topology_of(3, [(0, 1, 1), (1, 2, 1)]))
+  var simulator = Simulator.new(topology_of(3, [(0, 1, 1), (1, 2, 1)]), seed: 0)
   simulator.run_for(119ms)
   expect simulator.next_hop(1, 0) == 0 and simulator.next_hop(2, 0) is none
   simulator.run_for(1ms)
@@ -54,7 +55,7 @@ test "routes to a crashed router go away, and come back when it restarts" {
 
 test "a packet is lost if its link is down when it leaves, or when it arrives" {
   is_up_at_first = each(true, false)
-  var simulator = Simulator.new(topology_of(2, [(0, 1, 1)]))
+  var simulator = Simulator.new(topology_of(2, [(0, 1, 1)]), seed: 0)
   simulator.set_link(0, 1, is_up_at_first)
   simulator.run_for(5ms)
   simulator.set_link(0, 1, not is_up_at_first)
@@ -64,11 +65,47 @@ test "a packet is lost if its link is down when it leaves, or when it arrives" {
 
 // The rules can't make a loop, so this plants half of one in the monitor.
 test "the run stops at the very event that closes a loop" {
-  var simulator = Simulator.new(topology_of(3, [(0, 1, 1), (1, 2, 1)]))
+  var simulator = Simulator.new(topology_of(3, [(0, 1, 1), (1, 2, 1)]), seed: 0)
   simulator.run_for(119ms)
   advert = Advert { seqno: 0, cost: 0 }
   _ = simulator.monitor.note(1, 0, Route { next_hop: 2, offer: advert, advert })
 
   expect simulator.run_for(1m) fails :forwarding_loop(Loop { destination: 0, hops: [2, 1, 2] })
   expect simulator.now == 120ms
+}
+
+fn delay_of(delay: Duration) -> Fault { :delay(Delay { shortest: delay, longest: delay }) }
+
+test "a fault can be set for one direction of a link" {
+  var simulator = Simulator.new(topology_of(2, [(0, 1, 1)]), seed: 0)
+  simulator.set_fault(:lose(100), from: 0, to: 1)
+  simulator.run_for(1m)
+  expect simulator.next_hop(0, 1) == 1 and simulator.next_hop(1, 0) is none
+}
+
+test "an update from before a crash doesn't make a restarted router loop" {
+  var simulator = Simulator.new(topology_of(3, [(0, 1, 1), (1, 2, 1)]), seed: 0)
+  simulator.run_for(1s)
+  simulator.set_fault(delay_of(5s), from: 2, to: 1)
+  simulator.run_for(4s)
+
+  // Router 2 hears nothing more, so it goes on routing through 1, and saying so.
+  simulator.set_fault(:lose(100), from: 1, to: 2)
+  simulator.set_link(0, 1, is_up: false)
+  simulator.restart(1)
+  simulator.run_for(5s)
+  expect simulator.next_hop(1, 2) == 2 and simulator.next_hop(2, 0) == 1
+  expect simulator.next_hop(1, 0) is none
+}
+
+test "repeated and reordered messages don't multiply along a long line" {
+  links = List.filled_by(19, id => (RouterId(id), RouterId(id + 1), LinkCost(1)))
+  var simulator = Simulator.new(topology_of(20, links + [(0, 19, 1)]), seed: 0)
+  simulator.set_fault_everywhere(:repeat(100))
+  simulator.set_fault_everywhere(:delay(Delay { shortest: 0s, longest: 300ms }))
+  simulator.run_for(10s)
+  simulator.set_link(0, 19, is_up: false)
+  simulator.run_for(50s)
+  expect simulator.route(0, 19)?.advert.cost == 19
+  expect simulator.events_checked < 30_000
 }
