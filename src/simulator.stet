@@ -1,13 +1,11 @@
-// Runs a network against a simulated clock, and checks it for loops after every event.
+// Runs a network against a simulated clock, and checks it for loops after every event. Any call
+// that makes events happen fails with a `monitor.Loop` at the first one.
 import random { Rng }
 import ./faults { Fault, Faults }
-import ./monitor { Loop, Monitor }
+import ./monitor { Monitor }
 import ./network { Network, PacketId }
 import ./routes { Route, RouterId }
 import ./topology { Topology }
-
-// A broken promise of the routing rules.
-pub type Violation = forwarding_loop(Loop)
 
 type Event = wake(RouterId) | arrive(PacketId)
 
@@ -23,6 +21,8 @@ pub type Simulator {
   pub readonly topology: Topology,
   pub readonly now: Duration = 0s,
   pub readonly events_checked: Int = 0,
+  pub readonly last_activity: Duration = 0s,  // When a route last changed, or a request was sent.
+  pub readonly last_arrival: Duration = 0s,   // When all that has been sent will have arrived.
   network: Network,
   monitor: Monitor,
   channels: Map<(RouterId, RouterId), Channel>,
@@ -68,6 +68,10 @@ pub fn Simulator.set_fault(edit self, fault: Fault, from: RouterId, to: RouterId
 
 pub fn Simulator.set_fault_everywhere(edit self, fault: Fault) {
   for _, edit channel in @channels { channel.faults.set(fault) }
+}
+
+pub fn Simulator.clear_faults(edit self) {
+  for _, edit channel in @channels { channel.faults = Faults {} }
 }
 
 // The packets that it has already sent are still delivered.
@@ -126,6 +130,8 @@ fn Simulator.arrive(edit self, packet: PacketId) {
 }
 
 fn Simulator.transmit(edit self, packet: PacketId) {
+  if @network.packet(packet).message is :request(_) { @last_activity = @now }
+
   channel = @channels[@ends(packet)]
   fate = if channel.is_up { channel.faults.fate(edit @rng) } else { :lost }
   match fate {
@@ -151,6 +157,7 @@ fn Simulator.schedule_wake(edit self, id: RouterId) {
 fn Simulator.schedule(edit self, at: Duration, event: Event) {
   @agenda.push(Scheduled { at, order: @next_order, event }, is_earlier)
   @next_order += 1
+  if event is :arrive(_) { @last_arrival = max(@last_arrival, at) }
 }
 
 // Runs after each event at a router. An event can't change any other router's routes.
@@ -158,8 +165,7 @@ fn Simulator.check(edit self, id: RouterId) {
   @events_checked += 1
   for destination in 0..@size() {
     if not @monitor.note(id, destination, @route(id, destination)) { continue }
-    if @monitor.loop_through(id, destination) is some(found) {
-      fail Violation.forwarding_loop(found)
-    }
+    @last_activity = @now
+    if @monitor.loop_through(id, destination) is some(found) { fail found }
   }
 }

@@ -1,12 +1,7 @@
 import ./faults { Delay }
+import ./fixtures { topology_of }
+import ./monitor { Loop }
 import ./safety { Advert, LinkCost }
-
-fn topology_of(size: Size, links: [(RouterId, RouterId, LinkCost)]) -> Topology {
-  var topology = Topology.new()
-  for id in 0..size { _ = topology.router("r{id}") }
-  for (a, b, cost) in links { topology.link(a, b, cost) }
-  topology
-}
 
 // Router 2 reaches 0 through 1, and has a dear link to it as well. It has run for one second.
 fn triangle() -> Simulator {
@@ -70,7 +65,7 @@ test "the run stops at the very event that closes a loop" {
   advert = Advert { seqno: 0, cost: 0 }
   _ = simulator.monitor.note(1, 0, Route { next_hop: 2, offer: advert, advert })
 
-  expect simulator.run_for(1m) fails :forwarding_loop(Loop { destination: 0, hops: [2, 1, 2] })
+  expect simulator.run_for(1m) fails Loop { destination: 0, hops: [2, 1, 2] }
   expect simulator.now == 120ms
 }
 

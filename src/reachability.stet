@@ -1,0 +1,98 @@
+// Who can reach whom: now, and once the network has settled.
+import ./router { hold_time, update_interval }
+import ./routes { RouterId }
+import ./simulator { Simulator }
+
+// Where a packet would go if it followed the next hops that the routers have now.
+pub data Journey { hops: List<RouterId>, end: JourneyEnd }
+
+// Apart from `delivered`, these say what's wrong at the last hop.
+pub type JourneyEnd = delivered | router_down | no_route | link_down(to: RouterId)
+
+// This ends because the simulator stops at the first loop.
+pub fn journey(simulator: Simulator, from: RouterId, to: RouterId) -> Journey {
+  var hops: List<RouterId> = [from], at = from
+  loop {
+    if not simulator.is_running(at) { return Journey { hops, end: :router_down } }
+    if at == to { return Journey { hops, end: :delivered } }
+    route = simulator.route(at, to) else return Journey { hops, end: :no_route }
+    if not simulator.is_link_up(at, route.next_hop) {
+      return Journey { hops, end: :link_down(route.next_hop) }
+    }
+
+    at = route.next_hop
+    hops.push(at)
+  }
+}
+
+// The ways that the routing rules could fail to recover.
+pub type Unsettled =
+  | still_busy
+  | unreachable(from: RouterId, to: RouterId)
+  | leftover_route(from: RouterId, to: RouterId)
+
+// A pair is two running routers.
+pub data Settled { took: Duration, connected_pairs: Int, separated_pairs: Int }
+
+// A stale offer is replaced or dropped within this time, so after such a lull nothing can change.
+const lull = hold_time + 2 * update_interval
+
+// Switches off the message faults, waits for delayed messages, and runs until there's a lull. Then
+// checks that routers reach each other if they're connected, and otherwise have no route.
+pub fn settle(edit simulator: Simulator) -> Settled {
+  // Each router is allowed a full lull to pass the news on, which is far more than it needs.
+  settle_within(edit simulator, lull * (simulator.size() + 2))
+}
+
+fn settle_within(edit simulator: Simulator, patience: Duration) -> Settled {
+  simulator.clear_faults()
+  start = simulator.now
+  calm_from = max(start, simulator.last_arrival)
+  loop {
+    end = max(calm_from, simulator.last_activity) + lull
+    if simulator.now >= end { break }
+    if simulator.last_activity > calm_from + patience { fail Unsettled.still_busy }
+    simulator.run_for(end - simulator.now)
+  }
+
+  (connected_pairs, separated_pairs) = check_pairs(simulator)
+  Settled { took: max(simulator.last_activity - start, 0s), connected_pairs, separated_pairs }
+}
+
+// Returns the numbers of connected and separated pairs.
+fn check_pairs(simulator: Simulator) -> (Int, Int) {
+  running =
+    List.filled_by(simulator.size(), id => RouterId(id)).filter(id => simulator.is_running(id))
+  var connected_pairs = 0
+  for from in running {
+    connected = connected_to(simulator, from)
+    connected_pairs += connected.count(to => to > from)
+    for to in 0..simulator.size() {
+      if connected.has(to) {
+        if journey(simulator, from, to).end is not :delivered {
+          fail Unsettled.unreachable(from, to)
+        }
+      } else if simulator.route(from, to) is not none {
+        fail Unsettled.leftover_route(from, to)
+      }
+    }
+  }
+
+  (connected_pairs, running.size * (running.size - 1) / 2 - connected_pairs)
+}
+
+// Searches the working links and running routers, and ignores the routes.
+fn connected_to(simulator: Simulator, start: RouterId) -> Set<RouterId> {
+  var found = Set.of([start]), unexplored: List<RouterId> = [start]
+  while unexplored.pop() is some(id) {
+    for link in simulator.topology.links[id] {
+      is_usable = simulator.is_link_up(id, link.neighbor) and simulator.is_running(link.neighbor)
+      if is_usable and not found.has(link.neighbor) {
+        found.add(link.neighbor)
+        unexplored.push(link.neighbor)
+      }
+    }
+  }
+
+  found
+}

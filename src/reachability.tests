@@ -1,0 +1,126 @@
+import random { Rng }
+import ./faults { Delay }
+import ./fixtures { topology_of }
+import ./safety { LinkCost }
+
+fn line_of_three() -> Simulator {
+  Simulator.new(topology_of(3, [(0, 1, 1), (1, 2, 1)]), seed: 0)
+}
+
+test "a journey says where a packet stops, and why" {
+  var simulator = line_of_three()
+  expect journey(simulator, 0, 2) == Journey { hops: [0], end: :no_route }
+  simulator.run_for(1s)
+  expect journey(simulator, 0, 2) == Journey { hops: [0, 1, 2], end: :delivered }
+  simulator.crash(2)
+  expect journey(simulator, 0, 2) == Journey { hops: [0, 1, 2], end: :router_down }
+  simulator.set_link(1, 2, is_up: false)
+  expect journey(simulator, 0, 2) == Journey { hops: [0, 1], end: :link_down(2) }
+}
+
+test "settling says how long it took, and who is connected" {
+  var simulator = line_of_three()
+  expect settle(edit simulator) == Settled { took: 120ms, connected_pairs: 3, separated_pairs: 0 }
+  expect settle(edit simulator) == Settled { took: 0s, connected_pairs: 3, separated_pairs: 0 }
+  simulator.set_link(1, 2, is_up: false)
+  expect settle(edit simulator) is Settled { connected_pairs: 1, separated_pairs: 2, .. }
+}
+
+test "settling waits for a very late message, and for the stale route that it brings to go away" {
+  var simulator = line_of_three()
+  simulator.set_fault(:delay(Delay { shortest: 10m, longest: 10m }), from: 2, to: 1)
+  simulator.run_for(1s)
+  simulator.crash(2)
+  expect settle(edit simulator).took > 10m
+}
+
+test "a missing route, a leftover one and a network that stays busy are all reported" {
+  var simulator = line_of_three()
+  expect check_pairs(simulator) fails :unreachable(0, 1)
+  simulator.run_for(1s)
+  simulator.crash(2)
+  expect check_pairs(simulator) fails :leftover_route(0, 2)
+  expect settle_within(edit simulator, 1s) fails :still_busy
+}
+
+data Wire { a: RouterId, b: RouterId, cost: LinkCost, is_up: Bool = true }
+
+// The cost of the cheapest path between each two routers, by Floyd and Warshall's method.
+fn cheapest_costs(wires: [Wire], is_running: [Bool]) -> Map<(Int, Int), Int> {
+  var costs = Map<(Int, Int), Int>()
+  for wire in wires {
+    if wire.is_up and is_running[wire.a] and is_running[wire.b] {
+      costs[(wire.a, wire.b)] = wire.cost
+      costs[(wire.b, wire.a)] = wire.cost
+    }
+  }
+
+  for via in 0..is_running.size {
+    for from in 0..is_running.size {
+      for to in 0..is_running.size {
+        if from == to { continue }
+        cost = (costs.get((from, via)) else continue) + (costs.get((via, to)) else continue)
+        costs[(from, to)] = min(cost, costs.get((from, to)) else cost)
+      }
+    }
+  }
+
+  costs
+}
+
+// Costs are often equal, so that there are ties, and sometimes far apart.
+fn random_wires(size: Size, edit rng: Rng) -> List<Wire> {
+  var wires = List<Wire>()
+  for a in 0..size {
+    for b in 0..a {
+      cost = [1, 1, 1, 2, 3, 40, 0xffff_ffff][rng.below(7)]
+      if b == a - 1 or rng.chance(0.3) { wires.push(Wire { a, b, cost }) }
+    }
+  }
+
+  wires
+}
+
+test "after any trouble, a network settles on the cheapest paths" (seed: u32) {
+  var rng = random.new(seed)
+  size = 2 + rng.below(6)
+  var wires = random_wires(size, edit rng), is_running = List.filled(size, true)
+  var simulator =
+    Simulator.new(topology_of(size, wires.map(wire => (wire.a, wire.b, wire.cost))), seed)
+  for _ in 0..3 {
+    for _ in 0..12 {
+      id = rng.below(size)
+      edit wire = wires[rng.below(wires.size)]
+      match rng.below(8) {
+        0 | 1 => {
+          wire.is_up = not wire.is_up
+          simulator.set_link(wire.a, wire.b, wire.is_up)
+        }
+        2 => {
+          is_running[id] = false
+          simulator.crash(id)
+        }
+        3 | 4 => {
+          is_running[id] = true
+          simulator.restart(id)
+        }
+        5 => simulator.set_fault(:lose(rng.below(101)), wire.a, wire.b)
+        6 => simulator.set_fault_everywhere(:repeat(rng.below(101)))
+        else => simulator.set_fault_everywhere(:delay(Delay {
+          shortest: 0s,
+          longest: rng.below(30) * 1s,
+        }))
+      }
+
+      simulator.run_for([0s, 50ms, 1s, 15s][rng.below(4)])
+    }
+
+    _ = settle(edit simulator)
+    costs = cheapest_costs(wires, is_running)
+    for from in 0..size {
+      for to in 0..size {
+        expect simulator.route(from, to)?.advert.cost == costs.get((from, to))
+      }
+    }
+  }
+}
