@@ -1,0 +1,143 @@
+// Reads a scenario: the links of a network, and then a command on each line. README.md lists them.
+import time
+import ./faults { Delay, Fault, Percent }
+import ./routes { RouterId }
+import ./safety { LinkCost }
+import ./topology { Topology }
+
+pub data Scenario { topology: Topology, commands: List<Command> }
+
+pub type Command =
+  | set_link(a: RouterId, b: RouterId, is_up: Bool)
+  | crash(RouterId)
+  | restart(RouterId)
+  | set_fault(fault: Fault, direction: (RouterId, RouterId)?)  // On every link, if it's none.
+  | run(Duration)
+  | settle
+  | routes(RouterId?)
+  | path(from: RouterId, to: RouterId)
+
+pub data BadLine { number: Int, message: Text }
+
+type Mistake { message: Text }
+
+const usages: List<Text> = [
+  "link A B [COST]",
+  "fail A B",
+  "restore A B",
+  "crash ROUTER",
+  "restart ROUTER",
+  "lose PERCENT% [FROM TO]",
+  "repeat PERCENT% [FROM TO]",
+  "delay TIME[..TIME] [FROM TO]",
+  "run TIME",
+  "settle",
+  "routes [ROUTER]",
+  "path FROM TO",
+]
+
+pub fn parse(text: Str) -> Scenario {
+  var scenario = Scenario { topology: Topology.new(), commands: [] }
+  for index, line in text.trim_prefix("\u{feff}").lines() {
+    words = line.cut('#').0.words().list()
+    if words.is_empty() { continue }
+    scenario.add(words) catch mistake {
+      fail BadLine { number: index + 1, message: mistake.message }
+    }
+  }
+
+  scenario
+}
+
+fn Scenario.add(edit self, words: [Str]) {
+  match words {
+    ["link", a, b] => @add_link(a, b, 1)
+    ["link", a, b, cost] => @add_link(a, b, parse_cost(cost))
+    else => {
+      command = parse_command(words, @topology)
+      if @topology.names.is_empty() { fail mistake("a scenario begins with its links") }
+      @commands.push(command)
+    }
+  }
+}
+
+fn Scenario.add_link(edit self, a_name: Str, b_name: Str, cost: LinkCost) {
+  if not @commands.is_empty() { fail mistake("links have to come before the other commands") }
+  if (a_name + b_name).chars.any(c => c.is_unsafe_to_print()) {
+    fail mistake("a router's name can't have control characters")
+  }
+
+  (a, b) = (@topology.router(a_name), @topology.router(b_name))
+  if a == b { fail mistake("{a_name} can't be linked to itself") }
+  if @topology.are_linked(a, b) { fail mistake("{a_name} and {b_name} are already linked") }
+  @topology.link(a, b, cost)
+}
+
+fn parse_command(words: [Str], topology: Topology) -> Command {
+  match words {
+    ["fail" | "restore", a_name, b_name] => {
+      (a, b) = parse_link(a_name, b_name, topology)
+      :set_link(a, b, words[0] == "restore")
+    }
+    ["crash", name] => :crash(parse_router(name, topology))
+    ["restart", name] => :restart(parse_router(name, topology))
+    ["lose" | "repeat" | "delay", amount] => :set_fault(parse_fault(words[0], amount), none)
+    ["lose" | "repeat" | "delay", amount, from, to] =>
+      :set_fault(parse_fault(words[0], amount), parse_link(from, to, topology))
+    ["run", duration] => :run(parse_time(duration))
+    ["settle"] => :settle
+    ["routes"] => :routes(none)
+    ["routes", name] => :routes(parse_router(name, topology))
+    ["path", from, to] => :path(parse_router(from, topology), parse_router(to, topology))
+    else => {
+      usage = usages.first_where(each => each.cut(' ').0 == words[0])
+        else fail mistake("there's no command called {words[0]}")
+      fail mistake("expected: {usage}")
+    }
+  }
+}
+
+fn parse_router(name: Str, topology: Topology) -> RouterId {
+  topology.find(name) else fail mistake("there's no router called {name}")
+}
+
+fn parse_link(a_name: Str, b_name: Str, topology: Topology) -> (RouterId, RouterId) {
+  (a, b) = (parse_router(a_name, topology), parse_router(b_name, topology))
+  if not topology.are_linked(a, b) { fail mistake("{a_name} and {b_name} aren't linked") }
+  (a, b)
+}
+
+fn parse_fault(kind: Str, amount: Str) -> Fault {
+  match kind {
+    "lose" => :lose(parse_percent(amount))
+    "repeat" => :repeat(parse_percent(amount))
+    else => :delay(parse_delay(amount))
+  }
+}
+
+fn parse_cost(word: Str) -> LinkCost {
+  if word.to_int() is some(number) and LinkCost.of(number) is some(cost) { return cost }
+  fail mistake("expected a cost from 1 to 4294967295, but found {word}")
+}
+
+fn parse_percent(word: Str) -> Percent {
+  if word.strip_suffix("%")?.to_int() is some(number) and Percent.of(number) is some(percent) {
+    return percent
+  }
+
+  fail mistake("expected a whole percentage from 0% to 100%, but found {word}")
+}
+
+fn parse_delay(word: Str) -> Delay {
+  (first, second) = word.cut_text("..")
+  (shortest, longest) = (parse_time(first), parse_time(second else first))
+  if shortest > longest { fail mistake("the shorter time comes first in {word}") }
+  Delay { shortest, longest }
+}
+
+fn parse_time(word: Str) -> Duration {
+  if time.parse_duration(word) is some(duration) and duration >= 0s { return duration }
+  fail mistake("expected a time such as 250ms, 30s or 5m, but found \"{word}\"")
+}
+
+fn mistake(message: Str) -> Mistake { Mistake { message } }

@@ -1,0 +1,53 @@
+import ./router { Link }
+
+const two_links = "link A B\nlink B C 5\n"
+
+fn command(line: Str) -> Command { parse(two_links + line).commands[0] }
+
+test command {
+  "fail A B"           => :set_link(0, 1, false)
+  "restore C B"        => :set_link(2, 1, true)
+  "crash B"            => :crash(1)
+  "restart C"          => :restart(2)
+  "lose 100%"          => :set_fault(:lose(100), none)
+  "repeat 0% B A"      => :set_fault(:repeat(0), (1, 0))
+  "delay 2s"           => :set_fault(:delay(Delay { shortest: 2s, longest: 2s }), none)
+  "delay 0s..1.5s A B" => :set_fault(:delay(Delay { shortest: 0s, longest: 1.5s }), (0, 1))
+  "run 1m30s"          => :run(90s)
+  "\tsettle  # calm"   => :settle
+  "routes"             => :routes(none)
+  "routes A"           => :routes(0)
+  "path C A"           => :path(2, 0)
+}
+
+fn complaint(line: Str) -> Text {
+  _ = parse(two_links + line) catch bad { return "{bad.number}: {bad.message}" }
+  "accepted"
+}
+
+test complaint {
+  "link A C 4294967295" => "accepted"
+  "link A C 4294967296" => "3: expected a cost from 1 to 4294967295, but found 4294967296"
+  "link A C 0"          => "3: expected a cost from 1 to 4294967295, but found 0"
+  "link A A"            => "3: A can't be linked to itself"
+  "link B A"            => "3: B and A are already linked"
+  "link A \u{1b}c"      => "3: a router's name can't have control characters"
+  "link A"              => "3: expected: link A B [COST]"
+  "settle\n\nlink A C"  => "5: links have to come before the other commands"
+  "fail A C"            => "3: A and C aren't linked"
+  "crash D"             => "3: there's no router called D"
+  "lose 101%"           => "3: expected a whole percentage from 0% to 100%, but found 101%"
+  "repeat 5"            => "3: expected a whole percentage from 0% to 100%, but found 5"
+  "lose 5% A"           => "3: expected: lose PERCENT% [FROM TO]"
+  "delay 2s..1s"        => "3: the shorter time comes first in 2s..1s"
+  "run -1s"             => "3: expected a time such as 250ms, 30s or 5m, but found \"-1s\""
+  "explode"             => "3: there's no command called explode"
+}
+
+test "routers are numbered as they appear, and a link goes both ways" {
+  topology = parse("\u{feff}# A line.\r\nlink A B\r\n\r\nlink B C 5").topology
+  expect topology.names == ["A", "B", "C"]
+  expect topology.links[1] == [Link { neighbor: 0, cost: 1 }, Link { neighbor: 2, cost: 5 }]
+}
+
+expect parse("settle") fails BadLine { number: 1, message: "a scenario begins with its links" }
