@@ -61,8 +61,7 @@ fn settle_within(edit simulator: Simulator, patience: Duration) -> Settled {
 
 // Returns the numbers of connected and separated pairs.
 fn check_pairs(simulator: Simulator) -> (Int, Int) {
-  running =
-    List.filled_by(simulator.size(), id => RouterId(id)).filter(id => simulator.is_running(id))
+  running = simulator.topology.routers().filter(id => simulator.is_running(id))
   var connected_pairs = 0
   for from in running {
     connected = connected_to(simulator, from)

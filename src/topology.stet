@@ -11,6 +11,8 @@ pub type Topology {
 
 pub fn Topology.new() -> Topology { Topology {} }
 
+pub fn Topology.routers(self) -> List<RouterId> { List.filled_by(@names.size, id => RouterId(id)) }
+
 pub fn Topology.find(self, name: Str) -> RouterId? { @ids.get(name) }
 
 pub fn Topology.are_linked(self, a: RouterId, b: RouterId) -> Bool {

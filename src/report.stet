@@ -1,0 +1,65 @@
+// Puts what the simulator knows into words.
+import unicode
+import ./monitor { Loop }
+import ./reachability { Journey, Settled, Unsettled }
+import ./routes { RouterId }
+import ./simulator { Simulator }
+
+pub fn seconds(time: Duration) -> Text { "{time.ms() / 1000}.{(time.ms() % 1000).zero_pad(3)}s" }
+
+// A table of these routers' routes. It leaves out the destinations that a router has no route to.
+pub fn route_table(simulator: Simulator, routers: [RouterId]) -> Text {
+  names = simulator.topology.names
+  var rows: List<List<Text>> = [["router", "to", "via", "cost", "seqno"]]
+  for id in routers {
+    rows_before = rows.size
+    for to, name in names {
+      route = simulator.route(id, to) else continue
+      rows.push([
+        names[id],
+        name,
+        names[route.next_hop],
+        "{route.advert.cost}",
+        "{route.advert.seqno}",
+      ])
+    }
+
+    if rows.size == rows_before {
+      rows.push([names[id], if simulator.is_running(id) { "(no routes)" } else { "(down)" }])
+    }
+  }
+
+  unicode.format_table(rows, [:left, :left, :left, :right, :right]).trim_end()
+}
+
+pub fn journey(journey: Journey, names: [Text]) -> Text {
+  last = names[journey.hops[journey.hops.size - 1]]
+  outcome = match journey.end {
+    :delivered => "delivered"
+    :router_down => "lost, {last} is down"
+    :no_route => "lost, {last} has no route"
+    :link_down(to) => "lost, the link from {last} to {names[to]} is down"
+  }
+
+  "{path(journey.hops, names)}: {outcome}"
+}
+
+pub fn settled(settled: Settled) -> Text {
+  connected = settled.connected_pairs.with_noun("pair", "pairs")
+  "settled in {seconds(settled.took)}: {connected} connected and reachable, "
+    + "{settled.separated_pairs.with_commas()} cut off"
+}
+
+pub fn unsettled(problem: Unsettled, names: [Text]) -> Text {
+  match problem {
+    :still_busy => "the network doesn't settle"
+    :unreachable(from, to) => "{names[from]} can't reach {names[to]}, though they're connected"
+    :leftover_route(from, to) => "{names[from]} has a route to {names[to]}, though it's cut off"
+  }
+}
+
+pub fn forwarding_loop(found: Loop, names: [Text]) -> Text {
+  "packets for {names[found.destination]} go in a loop: {path(found.hops, names)}"
+}
+
+fn path(hops: [RouterId], names: [Text]) -> Text { hops.map(id => names[id]).join(" -> ") }

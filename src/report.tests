@@ -1,0 +1,8 @@
+// No scenario can cause these, so they aren't among main's tests.
+test "a broken rule is reported with the routers' names" {
+  names: List<Text> = ["A", "B", "C"]
+  expect forwarding_loop(Loop { destination: 0, hops: [2, 1, 2] }, names)
+    == "packets for A go in a loop: C -> B -> C"
+  expect unsettled(:unreachable(2, 0), names) == "C can't reach A, though they're connected"
+  expect unsettled(:leftover_route(2, 0), names) == "C has a route to A, though it's cut off"
+}
