@@ -5,6 +5,7 @@ import cli
 import io
 import system
 import ./monitor { Loop }
+import ./observer { Happening, Observer }
 import ./reachability { Unsettled }
 import ./report
 import ./scenario { Command }
@@ -25,6 +26,7 @@ fn perform(edit simulator: Simulator, command: Command) {
     :restart(id) => simulator.restart(id)
     :set_fault(fault, none) => simulator.set_fault_everywhere(fault)
     :set_fault(fault, some((from, to))) => simulator.set_fault(fault, from, to)
+    :trace(detail) => simulator.detail = detail
     :run(duration) => simulator.run_for(duration)
     :settle => {
       settled = reachability.settle(edit simulator)
@@ -39,6 +41,12 @@ fn perform(edit simulator: Simulator, command: Command) {
       say(simulator.now, report.journey(journey, simulator.topology.names))
     }
   }
+}
+
+type TracePrinter { names: List<Text> }
+
+TracePrinter is Observer {
+  fn note(self, at: Duration, happening: Happening) { say(at, report.happening(happening, @names)) }
 }
 
 fn say(now: Duration, message: Str) { Console.print("[{report.seconds(now)}] {message}") }
@@ -72,5 +80,7 @@ fn main() -> u8 {
   if plan.topology.names.is_empty() { return complain(2, "the scenario is empty") }
 
   var simulator = Simulator.new(plan.topology, options.seed)
-  play(edit simulator, plan.commands)
+  with Observer = TracePrinter { names: simulator.topology.names } {
+    play(edit simulator, plan.commands)
+  }
 }

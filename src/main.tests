@@ -75,3 +75,36 @@ test "bad input is refused before anything runs" with scenarios {
     expect run_command("binary") == refusal("the scenario isn't UTF-8 text")
   })
 }
+
+test "a trace shows failures, routes and messages, as it's asked to" with scenarios {
+  input = """
+    link A B
+    link B C
+    run 1s
+    fail A B
+    trace routes
+    restart B
+    run 3s
+    trace messages
+    run 330ms
+    trace routes
+    restore A B
+    trace off
+    run 1m
+    """
+
+  expected = """
+    [1.000s] B crashes
+    [1.000s] B has no route to A
+    [1.000s] B has no route to C
+    [1.000s] B restarts
+    [1.010s] C has no route to A
+    [1.120s] B reaches C via C (cost 1, seqno 0)
+    [4.220s] lost: A tells B it reaches A (cost 0, seqno 0), B (cost 1, seqno 0), C (cost 2, seqno 0)
+    [4.330s] link A B is restored
+    [64.330s] no loops in 133 events
+
+    """
+
+  with_tool(() => expect run_command("", input: input) == CommandResult { stdout: expected })
+}

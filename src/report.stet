@@ -2,7 +2,10 @@
 import unicode
 import ./monitor { Loop }
 import ./reachability { Journey, Settled, Unsettled }
+import ./observer { Happening }
+import ./router { Packet }
 import ./routes { RouterId }
+import ./safety { Advert }
 import ./simulator { Simulator }
 
 pub fn seconds(time: Duration) -> Text { "{time.ms() / 1000}.{(time.ms() % 1000).zero_pad(3)}s" }
@@ -61,5 +64,37 @@ pub fn unsettled(problem: Unsettled, names: [Text]) -> Text {
 pub fn forwarding_loop(found: Loop, names: [Text]) -> Text {
   "packets for {names[found.destination]} go in a loop: {path(found.hops, names)}"
 }
+
+pub fn happening(happening: Happening, names: [Text]) -> Text {
+  match happening {
+    :link_changed(a, b, true) => "link {names[a]} {names[b]} is restored"
+    :link_changed(a, b, false) => "link {names[a]} {names[b]} fails"
+    :crashed(id) => "{names[id]} crashes"
+    :restarted(id) => "{names[id]} restarts"
+    :route_changed(id, to, none) => "{names[id]} has no route to {names[to]}"
+    :route_changed(id, to, some(route)) =>
+      "{names[id]} reaches {names[to]} via {names[route.next_hop]} {advert(route.advert)}"
+    :delivered(sent, sent_at) => "delivered, sent at {seconds(sent_at)}: {packet(sent, names)}"
+    :lost(sent) => "lost: {packet(sent, names)}"
+  }
+}
+
+fn packet(packet: Packet, names: [Text]) -> Text {
+  (from, to) = (names[packet.from], names[packet.to])
+  match packet.message {
+    :request(request) =>
+      "{from} asks {to} for seqno {request.seqno} of {names[request.destination]}"
+    :update(adverts) => {
+      var offers = List<Text>()
+      for destination, item in adverts {
+        if item is some(offer) { offers.push("{names[destination]} {advert(offer)}") }
+      }
+
+      "{from} tells {to} it reaches {offers.join(", ")}"
+    }
+  }
+}
+
+fn advert(advert: Advert) -> Text { "(cost {advert.cost}, seqno {advert.seqno})" }
 
 fn path(hops: [RouterId], names: [Text]) -> Text { hops.map(id => names[id]).join(" -> ") }

@@ -1,3 +1,5 @@
+import ./router { Request }
+
 // No scenario can cause these, so they aren't among main's tests.
 test "a broken rule is reported with the routers' names" {
   names: List<Text> = ["A", "B", "C"]
@@ -5,4 +7,10 @@ test "a broken rule is reported with the routers' names" {
     == "packets for A go in a loop: C -> B -> C"
   expect unsettled(:unreachable(2, 0), names) == "C can't reach A, though they're connected"
   expect unsettled(:leftover_route(2, 0), names) == "C has a route to A, though it's cut off"
+}
+
+test "a delivered message shows how old it is" {
+  request = Packet { from: 0, to: 1, message: :request(Request { destination: 2, seqno: 4 }) }
+  expect happening(:delivered(request, 61.05s), ["A", "B", "C"])
+    == "delivered, sent at 61.050s: A asks B for seqno 4 of C"
 }

@@ -1,6 +1,7 @@
 // Reads a scenario: the links of a network, and then a command on each line. README.md lists them.
 import time
 import ./faults { Delay, Fault, Percent }
+import ./observer { Detail }
 import ./routes { RouterId }
 import ./safety { LinkCost }
 import ./topology { Topology }
@@ -16,6 +17,7 @@ pub type Command =
   | settle
   | routes(RouterId?)
   | path(from: RouterId, to: RouterId)
+  | trace(Detail)
 
 pub data BadLine { number: Int, message: Text }
 
@@ -34,6 +36,7 @@ const usages: List<Text> = [
   "settle",
   "routes [ROUTER]",
   "path FROM TO",
+  "trace routes|messages|off",
 ]
 
 pub fn parse(text: Str) -> Scenario {
@@ -89,6 +92,7 @@ fn parse_command(words: [Str], topology: Topology) -> Command {
     ["routes"] => :routes(none)
     ["routes", name] => :routes(parse_router(name, topology))
     ["path", from, to] => :path(parse_router(from, topology), parse_router(to, topology))
+    ["trace", word] if Detail.from_name(word) is some(detail) => :trace(detail)
     else => {
       usage = usages.first_where(each => each.cut(' ').0 == words[0])
         else fail mistake("there's no command called {words[0]}")

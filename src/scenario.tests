@@ -16,6 +16,7 @@ test command {
   "run 1m30s"          => :run(90s)
   "\tsettle  # calm"   => :settle
   "routes"             => :routes(none)
+  "trace off"          => :trace(:off)
   "routes A"           => :routes(0)
   "path C A"           => :path(2, 0)
 }
@@ -41,6 +42,7 @@ test complaint {
   "lose 5% A"           => "3: expected: lose PERCENT% [FROM TO]"
   "delay 2s..1s"        => "3: the shorter time comes first in 2s..1s"
   "run -1s"             => "3: expected a time such as 250ms, 30s or 5m, but found \"-1s\""
+  "trace all"           => "3: expected: trace routes|messages|off"
   "explode"             => "3: there's no command called explode"
 }
 

@@ -4,10 +4,11 @@ import random { Rng }
 import ./faults { Fault, Faults }
 import ./monitor { Monitor }
 import ./network { Network, PacketId }
+import ./observer { Detail, Happening, Observer }
 import ./routes { Route, RouterId }
 import ./topology { Topology }
 
-type Event = wake(RouterId) | arrive(PacketId)
+type Event = wake(RouterId) | arrive(packet: PacketId, sent_at: Duration)
 
 // Events that are due at the same time happen in the order that they were scheduled.
 type Scheduled { at: Duration, order: Int, event: Event }
@@ -23,6 +24,7 @@ pub type Simulator {
   pub readonly events_checked: Int = 0,
   pub readonly last_activity: Duration = 0s,  // When a route last changed, or a request was sent.
   pub readonly last_arrival: Duration = 0s,   // When all that has been sent will have arrived.
+  pub detail: Detail = :off,
   network: Network,
   monitor: Monitor,
   channels: Map<(RouterId, RouterId), Channel>,
@@ -57,6 +59,7 @@ pub fn Simulator.is_link_up(self, a: RouterId, b: RouterId) -> Bool { @channels[
 
 // The routers at its ends aren't told.
 pub fn Simulator.set_link(edit self, a: RouterId, b: RouterId, is_up: Bool) {
+  @show(:link_changed(a, b, is_up))
   @channels[(a, b)].is_up = is_up
   @channels[(b, a)].is_up = is_up
 }
@@ -76,6 +79,7 @@ pub fn Simulator.clear_faults(edit self) {
 
 // The packets that it has already sent are still delivered.
 pub fn Simulator.crash(edit self, id: RouterId) {
+  @show(:crashed(id))
   @network.crash(id)
   @check(id)
 }
@@ -83,6 +87,7 @@ pub fn Simulator.crash(edit self, id: RouterId) {
 // A router that's running is crashed first.
 pub fn Simulator.restart(edit self, id: RouterId) {
   if @is_running(id) { @crash(id) }
+  @show(:restarted(id))
   @boot(id)
   @check(id)
 }
@@ -96,7 +101,7 @@ pub fn Simulator.run_for(edit self, duration: Duration) {
     @now = next.at
     match next.event {
       :wake(id) => @wake(id)
-      :arrive(packet) => @arrive(packet)
+      :arrive(packet, sent_at) => @arrive(packet, sent_at)
     }
   }
 
@@ -118,9 +123,10 @@ fn Simulator.wake(edit self, id: RouterId) {
   for packet in sent { @transmit(packet) }
 }
 
-fn Simulator.arrive(edit self, packet: PacketId) {
+fn Simulator.arrive(edit self, packet: PacketId, sent_at: Duration) {
   (from, to) = @ends(packet)
-  if not @is_link_up(from, to) or not @is_running(to) { return @network.lose(packet) }
+  if not @is_link_up(from, to) or not @is_running(to) { return @lose(packet) }
+  if @detail == :messages { @show(:delivered(@network.packet(packet), sent_at)) }
 
   timer = @network.wake_at(to)
   sent = @network.deliver(packet, @now)
@@ -135,19 +141,29 @@ fn Simulator.transmit(edit self, packet: PacketId) {
   channel = @channels[@ends(packet)]
   fate = if channel.is_up { channel.faults.fate(edit @rng) } else { :lost }
   match fate {
-    :lost => @network.lose(packet)
-    :once(after) => @schedule(@now + after, :arrive(packet))
+    :lost => @lose(packet)
+    :once(after) => @schedule_arrival(packet, after)
     :twice(after, again_after) => {
       duplicate = @network.repeat(packet)
-      @schedule(@now + after, :arrive(packet))
-      @schedule(@now + again_after, :arrive(duplicate))
+      @schedule_arrival(packet, after)
+      @schedule_arrival(duplicate, again_after)
     }
   }
+}
+
+fn Simulator.lose(edit self, packet: PacketId) {
+  if @detail == :messages { @show(:lost(@network.packet(packet))) }
+  @network.lose(packet)
 }
 
 fn Simulator.ends(self, id: PacketId) -> (RouterId, RouterId) {
   packet = @network.packet(id)
   (packet.from, packet.to)
+}
+
+fn Simulator.schedule_arrival(edit self, packet: PacketId, after: Duration) {
+  @schedule(@now + after, :arrive(packet, @now))
+  @last_arrival = max(@last_arrival, @now + after)
 }
 
 fn Simulator.schedule_wake(edit self, id: RouterId) {
@@ -157,14 +173,19 @@ fn Simulator.schedule_wake(edit self, id: RouterId) {
 fn Simulator.schedule(edit self, at: Duration, event: Event) {
   @agenda.push(Scheduled { at, order: @next_order, event }, is_earlier)
   @next_order += 1
-  if event is :arrive(_) { @last_arrival = max(@last_arrival, at) }
+}
+
+fn Simulator.show(self, happening: Happening) {
+  if @detail != :off { Observer.note(@now, happening) }
 }
 
 // Runs after each event at a router. An event can't change any other router's routes.
 fn Simulator.check(edit self, id: RouterId) {
   @events_checked += 1
   for destination in 0..@size() {
-    if not @monitor.note(id, destination, @route(id, destination)) { continue }
+    route = @route(id, destination)
+    if not @monitor.note(id, destination, route) { continue }
+    @show(:route_changed(id, destination, route))
     @last_activity = @now
     if @monitor.loop_through(id, destination) is some(found) { fail found }
   }
