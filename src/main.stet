@@ -3,7 +3,9 @@
 // Runs a scenario. It exits with 1 if the routers break a rule, and with 2 for bad input.
 import cli
 import io
+import random { Rng }
 import system
+import ./chaos
 import ./monitor { Loop }
 import ./observer { Happening, Observer }
 import ./reachability { Unsettled }
@@ -19,7 +21,7 @@ data Options {
 
 Options is cli.Cli { file as "FILE" }
 
-fn perform(edit simulator: Simulator, command: Command) {
+fn perform(edit simulator: Simulator, command: Command, edit chaos_rng: Rng) {
   match command {
     :set_link(a, b, is_up) => simulator.set_link(a, b, is_up)
     :crash(id) => simulator.crash(id)
@@ -28,6 +30,11 @@ fn perform(edit simulator: Simulator, command: Command) {
     :set_fault(fault, some((from, to))) => simulator.set_fault(fault, from, to)
     :trace(detail) => simulator.detail = detail
     :run(duration) => simulator.run_for(duration)
+    :chaos(duration) => {
+      damage = chaos.run(edit simulator, duration, edit chaos_rng)
+      say(simulator.now, report.damage(damage, simulator))
+    }
+    :heal => chaos.heal(edit simulator)
     :settle => {
       settled = reachability.settle(edit simulator)
       say(simulator.now, report.settled(settled))
@@ -56,9 +63,11 @@ fn complain(exit_code: u8, message: Str) -> u8 {
 }
 
 // Returns the exit code.
-fn play(edit simulator: Simulator, commands: [Command]) -> u8 {
+fn play(edit simulator: Simulator, commands: [Command], seed: Int) -> u8 {
+  // Chaos has its own stream, so it breaks the same things whatever the message faults are.
+  var chaos_rng = random.stream(seed, 1)
   for command in commands {
-    perform(edit simulator, command) catch violation {
+    perform(edit simulator, command, edit chaos_rng) catch violation {
       message = match violation {
         Loop(found) => report.forwarding_loop(found, simulator.topology.names)
         Unsettled(problem) => report.unsettled(problem, simulator.topology.names)
@@ -81,6 +90,6 @@ fn main() -> u8 {
 
   var simulator = Simulator.new(plan.topology, options.seed)
   with Observer = TracePrinter { names: simulator.topology.names } {
-    play(edit simulator, plan.commands)
+    play(edit simulator, plan.commands, options.seed)
   }
 }

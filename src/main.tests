@@ -108,3 +108,11 @@ test "a trace shows failures, routes and messages, as it's asked to" with scenar
 
   with_tool(() => expect run_command("", input: input) == CommandResult { stdout: expected })
 }
+
+test "chaos says what it broke, and healing repairs it" with scenarios {
+  with_tool(() => {
+    output = run_command("", input: triangle + "chaos 5m\nheal\nsettle").stdout
+    expect output.starts_with("[300.000s] chaos ends after ")
+    expect output.contains("3 pairs connected and reachable, 0 cut off")
+  })
+}

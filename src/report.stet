@@ -1,5 +1,6 @@
 // Puts what the simulator knows into words.
 import unicode
+import ./chaos { Damage }
 import ./monitor { Loop }
 import ./reachability { Journey, Settled, Unsettled }
 import ./observer { Happening }
@@ -51,6 +52,16 @@ pub fn settled(settled: Settled) -> Text {
   connected = settled.connected_pairs.with_noun("pair", "pairs")
   "settled in {seconds(settled.took)}: {connected} connected and reachable, "
     + "{settled.separated_pairs.with_commas()} cut off"
+}
+
+pub fn damage(damage: Damage, simulator: Simulator) -> Text {
+  names = simulator.topology.names
+  failed = simulator.topology.linked_pairs().filter(((a, b)) => not simulator.is_link_up(a, b))
+  crashed = simulator.topology.routers().filter(id => not simulator.is_running(id))
+  down = failed.map(((a, b)) => "link {names[a]} {names[b]}") + crashed.map(id => names[id])
+  "chaos ends after {damage.link_failures.with_noun("link failure", "link failures")} and "
+    + "{damage.crashes.with_noun("crash", "crashes")}; "
+    + if down.is_empty() { "nothing is down" } else { "still down: {down.join(", ")}" }
 }
 
 pub fn unsettled(problem: Unsettled, names: [Text]) -> Text {

@@ -14,6 +14,8 @@ pub type Command =
   | restart(RouterId)
   | set_fault(fault: Fault, direction: (RouterId, RouterId)?)  // On every link, if it's none.
   | run(Duration)
+  | chaos(Duration)
+  | heal
   | settle
   | routes(RouterId?)
   | path(from: RouterId, to: RouterId)
@@ -33,6 +35,8 @@ const usages: List<Text> = [
   "repeat PERCENT% [FROM TO]",
   "delay TIME[..TIME] [FROM TO]",
   "run TIME",
+  "chaos TIME",
+  "heal",
   "settle",
   "routes [ROUTER]",
   "path FROM TO",
@@ -88,6 +92,8 @@ fn parse_command(words: [Str], topology: Topology) -> Command {
     ["lose" | "repeat" | "delay", amount, from, to] =>
       :set_fault(parse_fault(words[0], amount), parse_link(from, to, topology))
     ["run", duration] => :run(parse_time(duration))
+    ["chaos", duration] => :chaos(parse_time(duration))
+    ["heal"] => :heal
     ["settle"] => :settle
     ["routes"] => :routes(none)
     ["routes", name] => :routes(parse_router(name, topology))

@@ -17,6 +17,8 @@ test command {
   "\tsettle  # calm"   => :settle
   "routes"             => :routes(none)
   "trace off"          => :trace(:off)
+  "chaos 2h"           => :chaos(2h)
+  "heal"               => :heal
   "routes A"           => :routes(0)
   "path C A"           => :path(2, 0)
 }

@@ -19,6 +19,18 @@ pub fn Topology.are_linked(self, a: RouterId, b: RouterId) -> Bool {
   @links[a].any(link => link.neighbor == b)
 }
 
+// Lists each link once.
+pub fn Topology.linked_pairs(self) -> List<(RouterId, RouterId)> {
+  var pairs = List<(RouterId, RouterId)>()
+  for id, links in @links {
+    for link in links {
+      if id < link.neighbor { pairs.push((id, link.neighbor)) }
+    }
+  }
+
+  pairs
+}
+
 // Returns the router with this name, which is added if it's new.
 pub fn Topology.router(edit self, name: Str) -> RouterId {
   if @find(name) is some(id) { return id }

@@ -1,0 +1,55 @@
+// Random failures and repairs, for finding the cases that nobody thought to write down.
+import random { Rng }
+import ./routes { RouterId }
+import ./simulator { Simulator }
+
+// Pauses range from nothing to this, so some failures overlap and some are noticed first.
+const longest_pause = 4s
+
+// Something that's picked is always repaired, but only sometimes broken. That keeps about a fifth
+// of the network down, so there are still routes to get wrong.
+const breaking_chance = 0.25
+
+pub data Damage { link_failures: Int = 0, crashes: Int = 0 }
+
+// Runs for this long, and leaves down whatever is down at the end.
+pub fn run(edit simulator: Simulator, duration: Duration, edit rng: Rng) -> Damage {
+  links = simulator.topology.linked_pairs()
+  end = simulator.now + duration
+  var damage = Damage {}
+  while simulator.now < end {
+    pick = rng.below(links.size + simulator.size())
+    is_breaking = rng.chance(breaking_chance)
+    if links.get(pick) is some((a, b)) {
+      if not simulator.is_link_up(a, b) {
+        simulator.set_link(a, b, is_up: true)
+      } else if is_breaking {
+        simulator.set_link(a, b, is_up: false)
+        damage.link_failures += 1
+      }
+    } else {
+      id = RouterId(pick - links.size)
+      if not simulator.is_running(id) {
+        simulator.restart(id)
+      } else if is_breaking {
+        simulator.crash(id)
+        damage.crashes += 1
+      }
+    }
+
+    simulator.run_for(min(rng.below(longest_pause.ms()) * 1ms, end - simulator.now))
+  }
+
+  damage
+}
+
+// Restores every failed link, and restarts every router that's down.
+pub fn heal(edit simulator: Simulator) {
+  for (a, b) in simulator.topology.linked_pairs() {
+    if not simulator.is_link_up(a, b) { simulator.set_link(a, b, is_up: true) }
+  }
+
+  for id in 0..simulator.size() {
+    if not simulator.is_running(id) { simulator.restart(id) }
+  }
+}
