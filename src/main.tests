@@ -21,7 +21,7 @@ test "a failed link is routed around" with scenarios {
     B       C   C       1      0
     C       A   A       5      1
     C       B   B       1      1
-    [58.460s] no loops in 149 events
+    [58.460s] no loops in 148 events
 
     """
 

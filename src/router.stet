@@ -13,6 +13,10 @@ pub const trigger_delay = 100ms
 // A neighbor's offers are dropped after this much silence, which is three missed updates.
 pub const hold_time = 14s
 
+// The same request isn't sent again any sooner, whether it's the router's own or one that it passes
+// on. Otherwise a busy router would flood the path, and repeated requests could double at each hop.
+pub const retry_interval = 2s
+
 pub data Link { neighbor: RouterId, cost: LinkCost }
 
 // Asks for a route to the destination whose number is at least `seqno`.
@@ -27,12 +31,14 @@ pub spec fn Packet.offers(self, destination: RouterId, advert: Advert) -> Bool {
   @message is :update(adverts) and destination < adverts.size and adverts[destination] == advert
 }
 
+type Asked { neighbor: RouterId, seqno: Seqno, at: Duration }
+
 pub type Router {
   pub readonly id: RouterId,
   pub readonly neighbors: List<Neighbor>,
   pub readonly entries: List<Entry>,  // By destination. The router's own has its number, at cost 0.
   pub readonly wake_at: Duration,
-  forwarded: Set<Request> = Set(),  // Since the router last woke.
+  asked: Map<RouterId, Asked> = Map(),  // The latest request that was sent, by destination.
 }
   claim @id < @entries.size and @entries[@id].route is none
   // Every route follows an offer that the router really has.
@@ -99,18 +105,20 @@ pub fn Router.receive(edit self, packet: Packet, now: Duration) -> List<Packet> 
 }
 
 // Call this at `wake_at`. It gives up on silent neighbors, and returns an update for each neighbor
-// and a request for each number that it needs. So a request that's lost is made again next time.
+// and a request for each number that it needs. So a request that's lost is made again.
 pub fn Router.wake(edit self, now: Duration) -> List<Packet> {
   claim every packet in result { @stands_behind(packet) }
   claim every from: RouterId, destination: RouterId, advert: Advert {
     if @has_heard(from, destination, advert) { (old self).has_heard(from, destination, advert) }
   }
 
-  // For each other destination, it now has a route as cheap as any offer, or else it's asking.
+  // For each other destination, it now has a route as cheap as any offer, or else it has just
+  // asked.
   claim every destination, entry in @entries {
     destination == @id
       or entry.is_cheapest(@neighbors, destination)
       or asks_for(result, destination)
+      or asked_lately(old @asked, destination, now)
   }
 
   for edit neighbor in @neighbors {
@@ -118,15 +126,19 @@ pub fn Router.wake(edit self, now: Duration) -> List<Packet> {
   }
 
   _ = choose_routes(edit @entries, @neighbors, @id)
-  @forwarded.clear()
   @wake_at = now + update_interval
-  @updates() + @requests()
+  updates = @updates()
+  updates + @requests(now)
 }
 
 spec fn asks_for(packets: [Packet], destination: RouterId) -> Bool {
   any packet in packets {
     packet.message is :request(request) and request.destination == destination
   }
+}
+
+spec fn asked_lately(asked: Map<RouterId, Asked>, destination: RouterId, now: Duration) -> Bool {
+  asked.get(destination) is some(last) and now - last.at < retry_interval
 }
 
 fn Router.updates(self) -> List<Packet> {
@@ -136,20 +148,36 @@ fn Router.updates(self) -> List<Packet> {
   @neighbors.map(neighbor => Packet { from: @id, to: neighbor.id, message: :update(adverts) })
 }
 
-fn Router.requests(self) -> List<Packet> {
+fn Router.requests(edit self, now: Duration) -> List<Packet> {
   claim every packet in result { packet.from == @id and packet.message is :request(_) }
   claim every destination, entry in @entries {
     if destination != @id and entry.is_cheapest_safe(@neighbors, destination) {
-      entry.is_cheapest(@neighbors, destination) or asks_for(result, destination)
+      entry.is_cheapest(@neighbors, destination)
+        or asks_for(result, destination)
+        or asked_lately(old @asked, destination, now)
     }
   }
 
   var packets = List<Packet>()
   for destination, entry in @entries {
+    invariant every later: RouterId {
+      later < destination or @asked.get(later) == (old @asked).get(later)
+    }
+
+    invariant every done in 0..destination {
+      if done != @id and @entries[done].is_cheapest_safe(@neighbors, done) {
+        @entries[done].is_cheapest(@neighbors, done)
+          or asks_for(packets, done)
+          or asked_lately(old @asked, done, now)
+      }
+    }
+
     if destination == @id { continue }
     need = entry.need(@neighbors, destination) else continue
     request = Request { destination, seqno: need.seqno }
-    packets.push(Packet { from: @id, to: need.neighbor, message: :request(request) })
+    if try_asking(edit @asked, need.neighbor, request, now) {
+      packets.push(Packet { from: @id, to: need.neighbor, message: :request(request) })
+    }
   }
 
   packets
@@ -183,13 +211,27 @@ fn Router.answer(edit self, request: Request, now: Duration) -> List<Packet> {
     return []
   }
 
-  // Without this, a request could double at each hop of a network that repeats messages.
-  if @forwarded.has(request) { return [] }
-  @forwarded.add(request)
+  if not try_asking(edit @asked, route.next_hop, request, now) { return [] }
   [Packet { from: @id, to: route.next_hop, message: :request(request) }]
 }
 
 fn Router.wake_soon(edit self, now: Duration) { @wake_at = min(@wake_at, now + trigger_delay) }
+
+// Notes that a request is being sent, or returns false if it's too soon to ask that neighbor again.
+fn try_asking(
+  edit asked: Map<RouterId, Asked>,
+  neighbor: RouterId,
+  request: Request,
+  now: Duration,
+) -> Bool {
+  if asked.get(request.destination) is some(last) {
+    is_same = last.neighbor == neighbor and last.seqno >= request.seqno
+    if is_same and now - last.at < retry_interval { return false }
+  }
+
+  asked[request.destination] = Asked { neighbor, seqno: request.seqno, at: now }
+  true
+}
 
 // Returns true if the router has something new to advertise.
 fn choose_routes(edit entries: List<Entry>, neighbors: [Neighbor], own_id: RouterId) -> Bool {

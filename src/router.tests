@@ -92,6 +92,7 @@ test "a router with only unsafe offers keeps asking until a fresher number comes
 
   router.hear(0, none, 2s)
   expect router.asks(2.1s) == [asking(1, 2, 0, 4)]
+  expect router.asks(2.2s).is_empty()
   expect router.asks(6.1s) == [asking(1, 2, 0, 4)]
 
   router.hear(2, advert(4, 4), 7s)
@@ -113,7 +114,7 @@ test "a router keeps its route while it asks about a cheaper one" {
   expect router.next_hop() == 2
 }
 
-test "a request goes to the next hop, once each time that the router wakes" {
+test "a request goes to the next hop, and isn't repeated for two seconds" {
   var router = started()
   expect router.receive(asking(2, 1, 0, 4), 1s).is_empty()
 
@@ -121,7 +122,19 @@ test "a request goes to the next hop, once each time that the router wakes" {
   expect router.receive(asking(2, 1, 0, 4), 1s) == [asking(1, 0, 0, 4)]
   expect router.receive(asking(2, 1, 0, 4), 1s).is_empty()
   _ = router.wake(1.1s)
-  expect router.receive(asking(2, 1, 0, 4), 2s) == [asking(1, 0, 0, 4)]
+  expect router.receive(asking(2, 1, 0, 4), 2.999s).is_empty()
+  expect router.receive(asking(2, 1, 0, 4), 3s) == [asking(1, 0, 0, 4)]
+}
+
+test "a request for a higher number, or to another neighbor, doesn't have to wait" {
+  var router = started()
+  router.hear(0, advert(3, 0), 1s)
+  expect router.receive(asking(2, 1, 0, 4), 1s) == [asking(1, 0, 0, 4)]
+  expect router.receive(asking(2, 1, 0, 5), 1s) == [asking(1, 0, 0, 5)]
+
+  router.hear(0, none, 1s)
+  router.hear(2, advert(3, 4), 1s)
+  expect router.asks(1.1s) == [asking(1, 2, 0, 4)]
 }
 
 test "a router whose route is fresh enough answers a request itself" {

@@ -102,10 +102,7 @@ pub spec fn is_as_strict(later: Advert?, earlier: Advert?) -> Bool {
 // router advertises has changed.
 pub fn Entry.choose(edit self, neighbors: [Neighbor], destination: RouterId) -> Bool {
   claim is_as_strict(@record, old @record)
-  claim if @route is some(route) {
-    any neighbor in neighbors { route.is_through(neighbor, destination) }
-  }
-
+  claim @follows(neighbors, destination)
   claim @is_cheapest_safe(neighbors, destination)
 
   advertised = @route?.advert
