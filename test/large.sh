@@ -1,0 +1,22 @@
+#!/bin/sh
+# Puts a grid of 100 routers and a ring of 200 through every kind of fault, with the built program.
+set -eu
+
+awk 'BEGIN {
+  for (id = 0; id < 100; id++) {
+    if (id % 10 > 0) print "link", id - 1, id, 1 + id * 7 % 9
+    if (id >= 10) print "link", id - 10, id, 1 + id * 5 % 9
+  }
+}' > grid
+awk 'BEGIN { for (id = 0; id < 200; id++) print "link", id, (id + 1) % 200 }' > ring
+printf '%s\n' settle 'lose 20%' 'repeat 20%' 'delay 0s..5s' 'chaos 2m' settle heal settle > trouble
+
+# Takes a network's file, and its number of pairs of routers.
+survives() {
+  cat "$1" trouble | "$PROGRAM" > out
+  tail -n 2 out | grep -q ": $2 pairs connected and reachable, 0 cut off"
+  tail -n 1 out | grep -q 'no loops in'
+}
+
+survives grid 4,950
+survives ring 19,900
