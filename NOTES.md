@@ -17,3 +17,23 @@
    a route to a router that it's cut off from.
 6. The simulator never keeps quiet about a loop: it checks after every event, and stops at the first.
 7. The same scenario and seed always give the same run.
+
+## Other rules that a user would notice
+- The whole scenario is read first, so a mistake on any line means that nothing runs.
+- Links come before all other commands. For one that appears later, fail it at the start.
+- A link's cost is from 1 to 4,294,967,295. Two routers have at most one link, and none has one to
+  itself.
+- A router's name is any word with no `#` or control characters, and case matters.
+- A healthy link carries a message in 10 ms, and `delay` adds to that.
+- `lose`, `repeat` and `delay` each replace their earlier setting, and apply to messages that are
+  sent afterward. Percentages are whole numbers. Each copy of a repeated message has its own delay.
+- A message is lost if its link is down when it leaves or arrives, or its receiver is down when it
+  arrives. So a delayed one can outlive an outage or a restart.
+- `restart` crashes a running router first. Failing a failed link, restoring a working one and
+  crashing a crashed router change nothing.
+- Between routes of equal cost, a router keeps its next hop, or else takes the link declared first.
+- `settle` waits for every delayed message, and then for 22 seconds with no change of route and no
+  request. The time that it reports leaves out that lull, and its pairs count only running routers.
+  It gives up, with exit code 1, after 22 seconds for each router and 44 more.
+- `chaos` may repair what the scenario broke earlier, and leaves down whatever is down at its end.
+- The count of events is of those that a router handled: timers, messages, crashes and restarts.
