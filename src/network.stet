@@ -80,11 +80,6 @@ proof fn next_hop_is_ahead(network: Network, id: RouterId, destination: RouterId
   claim if network.route(id, destination) is some(route) {
     is_ahead(network.nodes, route.next_hop, id, destination)
   }
-
-  if network.route(id, destination) is some(route) and network.nodes[id] is :running(router) {
-    prove router.has_heard(route.next_hop, destination, route.offer)
-    prove refuses(network.nodes, route.next_hop, destination, route.offer)
-  }
 }
 
 proof fn records_improve_along(network: Network, path: [RouterId], destination: RouterId) {

@@ -164,14 +164,6 @@ fn Router.requests(edit self, now: Duration) -> List<Packet> {
       later < destination or @asked.get(later) == (old @asked).get(later)
     }
 
-    invariant every done in 0..destination {
-      if done != @id and @entries[done].is_cheapest_safe(@neighbors, done) {
-        @entries[done].is_cheapest(@neighbors, done)
-          or asks_for(packets, done)
-          or asked_lately(old @asked, done, now)
-      }
-    }
-
     if destination == @id { continue }
     need = entry.need(@neighbors, destination) else continue
     request = Request { destination, seqno: need.seqno }

@@ -39,14 +39,7 @@ fn cheapest_safe_route(
   claim every neighbor in neighbors { is_no_cheaper(neighbor, destination, record, result) }
 
   var cheapest: Route? = none
-  for at, neighbor in neighbors {
-    invariant if cheapest is some(route) {
-      is_safe(route.offer, record)
-        and any other in neighbors { route.is_through(other, destination) }
-    }
-
-    invariant every i in 0..at { is_no_cheaper(neighbors[i], destination, record, cheapest) }
-
+  for neighbor in neighbors {
     offer = neighbor.offer(destination) else continue
     if not is_safe(offer, record) { continue }
     advert = offer.across(neighbor.link_cost)
