@@ -1,5 +1,7 @@
 // These tests run the real main on a simulated machine.
+import system { FakeLog }
 import server/scenarios { CommandResult, run_command, write_file }
+import ./simulator { fail_one_way, plant_route }
 
 fn with_tool(scene: fn()) { scenarios.run(main, autostart: false, scene) }
 
@@ -74,6 +76,31 @@ test "bad input is refused before anything runs" with scenarios {
     write_file("binary", [u8(0xff)])
     expect run_command("binary") == refusal("the scenario isn't UTF-8 text")
   })
+}
+
+// No scenario can break a rule, so these tests tamper with the simulator and then call `play`.
+fn line_of_three() -> Simulator {
+  Simulator.new(scenario.parse("link A B\nlink B C").topology, 1)
+}
+
+test "a loop ends the run with exit code 1, whichever command is running" with Log = FakeLog {} {
+  command = each(Command.run(1m), :settle, :chaos(1ms))
+  var simulator = line_of_three()
+  simulator.run_for(119ms)
+  plant_route(edit simulator, 1, 0, next_hop: 2)
+
+  expect play(edit simulator, [command, :routes(none)], 1) == 1
+  expect Log.lines == ["mesh: at 0.120s, packets for A go in a loop: C -> B -> C"]
+  expect Console.print never called
+}
+
+test "a network that doesn't recover ends the run with exit code 1" with Log = FakeLog {} {
+  var simulator = line_of_three()
+  fail_one_way(edit simulator, from: 1, to: 0)
+
+  expect play(edit simulator, [:settle, :routes(none)], 1) == 1
+  expect Log.lines == ["mesh: at 22.120s, A can't reach B, though they're connected"]
+  expect Console.print never called
 }
 
 test "a trace shows failures, routes and messages, as it's asked to" with scenarios {

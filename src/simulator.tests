@@ -58,15 +58,43 @@ test "a packet is lost if its link is down when it leaves, or when it arrives" {
   expect simulator.route(0, 1) is none and simulator.route(1, 0) is none
 }
 
-// The rules can't make a loop, so this plants half of one in the monitor.
-test "the run stops at the very event that closes a loop" {
-  var simulator = Simulator.new(topology_of(3, [(0, 1, 1), (1, 2, 1)]), seed: 0)
-  simulator.run_for(119ms)
+// The rules can't make a loop, so tests plant part of one in the monitor.
+pub fn plant_route(edit simulator: Simulator, id: RouterId, to: RouterId, next_hop: RouterId) {
   advert = Advert { seqno: 0, cost: 0 }
-  _ = simulator.monitor.note(1, 0, Route { next_hop: 2, offer: advert, advert })
+  _ = simulator.monitor.note(id, to, Route { next_hop, offer: advert, advert })
+}
 
-  expect simulator.run_for(1m) fails Loop { destination: 0, hops: [2, 1, 2] }
+// No command can do this, and the rules aren't meant to recover from it.
+pub fn fail_one_way(edit simulator: Simulator, from: RouterId, to: RouterId) {
+  simulator.channels[(from, to)].is_up = false
+}
+
+test "the run stops at the very event that closes a loop, whichever routers it's among" {
+  (destination, middle, end) =
+    each((0, 1, 2), (0, 2, 1), (1, 0, 2), (1, 2, 0), (2, 0, 1), (2, 1, 0))
+  line = topology_of(3, [(destination, middle, 1), (middle, end, 1)])
+  var simulator = Simulator.new(line, seed: 0)
+  simulator.run_for(119ms)
+
+  // Its update is already on its way, and while it's down, no event replaces the planted route.
+  simulator.crash(middle)
+  plant_route(edit simulator, middle, destination, next_hop: end)
+
+  found = Loop { destination, hops: [end, middle, end] }
+  expect simulator.run_for(1m) fails failure and failure == found
   expect simulator.now == 120ms
+}
+
+test "a loop is found when a timer closes it" {
+  // When router 0 gives up on 1, it turns to 2, whose offer is safe but dearer.
+  var simulator = Simulator.new(topology_of(3, [(0, 1, 2), (1, 2, 1), (0, 2, 5)]), seed: 0)
+  simulator.run_for(1s)
+  simulator.set_link(0, 1, is_up: false)
+  simulator.run_for(15.219s)
+  plant_route(edit simulator, 2, 1, next_hop: 0)
+
+  expect simulator.run_for(1m) fails Loop { destination: 1, hops: [0, 2, 0] }
+  expect simulator.now == 16.22s
 }
 
 fn delay_of(delay: Duration) -> Fault { :delay(Delay { shortest: delay, longest: delay }) }
