@@ -2,6 +2,7 @@ import random { Rng }
 import ./faults { Delay }
 import ./fixtures { topology_of }
 import ./safety { LinkCost }
+import ./simulator { fail_one_way }
 
 fn line_of_three() -> Simulator {
   Simulator.new(topology_of(3, [(0, 1, 1), (1, 2, 1)]), seed: 0)
@@ -41,6 +42,48 @@ test "a missing route, a leftover one and a network that stays busy are all repo
   simulator.crash(2)
   expect check_pairs(simulator) fails :leftover_route(0, 2)
   expect settle_within(edit simulator, 1s) fails :still_busy
+}
+
+// Three routers that are all linked, and haven't sent anything yet.
+fn triangle() -> Simulator {
+  Simulator.new(topology_of(3, [(0, 1, 1), (1, 2, 1), (0, 2, 1)]), seed: 0)
+}
+
+test "a missing route is reported, whichever pair it's for and in either direction" {
+  (from, to) = each((0, 1), (1, 0), (0, 2), (2, 0), (1, 2), (2, 1))
+  var simulator = triangle()
+  simulator.set_fault(:lose(100), from: to, to: from)
+  simulator.run_for(10ms)
+  expect check_pairs(simulator) fails problem and problem == :unreachable(from, to)
+}
+
+test "a leftover route is reported, in either direction" {
+  (from, to) = each((0, 1), (1, 0))
+  var simulator = Simulator.new(topology_of(2, [(0, 1, 1)]), seed: 0)
+  simulator.set_fault(:lose(100), from: from, to: to)
+  simulator.run_for(1s)
+  simulator.set_link(0, 1, is_up: false)
+  expect check_pairs(simulator) fails problem and problem == :leftover_route(from, to)
+}
+
+test "a route that leads over a failed link doesn't count as reaching" {
+  var simulator = triangle()
+  simulator.run_for(1s)
+  simulator.set_link(1, 2, is_up: false)
+  expect check_pairs(simulator) fails :unreachable(1, 2)
+}
+
+test "a network isn't settled while a router keeps asking, though no route changes" {
+  var simulator = triangle()
+  simulator.run_for(1s)
+
+  // Router 1 is left with an unsafe offer from 2, which never hears it ask.
+  simulator.set_link(0, 1, is_up: false)
+  fail_one_way(edit simulator, from: 1, to: 2)
+  expect settle(edit simulator) fails :still_busy
+
+  // It's given 22 seconds for each router and 44 more, and is then found busy within one lull.
+  expect 111s < simulator.last_activity and simulator.now <= 111s + 22s + 4s
 }
 
 data Wire { a: RouterId, b: RouterId, cost: LinkCost, is_up: Bool = true }
