@@ -63,6 +63,35 @@ test "the seed decides the run" with scenarios {
   })
 }
 
+// The lines of a trace that say what chaos broke or repaired, and when.
+fn upheavals(seed: Int, faults: Str) -> List<Text> {
+  run = run_command("--seed={seed}", input: "{triangle}{faults}trace routes\nchaos 2m\n")
+  expect run.exit_code == 0
+  endings = [" fails", " is restored", " crashes", " restarts"]
+  run.stdout.lines()
+    .filter(line => endings.any(ending => line.ends_with(ending)))
+    .map(line => "{line}")
+}
+
+test "the seed decides what chaos breaks, and message faults don't" with scenarios {
+  with_tool(() => {
+    seeds = [-1, 0, 1, 2, 3, 1 << 32]
+    runs = seeds.map(seed => upheavals(seed, ""))
+    expect Set.of(runs).size == seeds.size
+    expect runs == seeds.map(seed => upheavals(seed, "lose 30%\nrepeat 30%\ndelay 0s..5s\n"))
+  })
+}
+
+test "every seed has its own message faults, and the default is 1" with scenarios {
+  input = triangle + "delay 0s..5s\ntrace routes\nrun 10s\n"
+  with_tool(() => {
+    seeds = [-1, 0, 1, 2, 3, 1 << 32]
+    runs = seeds.map(seed => run_command("--seed={seed}", input: input).stdout)
+    expect Set.of(runs).size == seeds.size
+    expect run_command("", input: input).stdout == runs[2]
+  })
+}
+
 fn refusal(message: Str) -> CommandResult {
   CommandResult { exit_code: 2, stderr: "mesh: {message}\n" }
 }

@@ -106,6 +106,39 @@ test "a fault can be set for one direction of a link" {
   expect simulator.next_hop(0, 1) == 1 and simulator.next_hop(1, 0) is none
 }
 
+// When each message reached this router, according to the trace.
+fn arrivals_at(id: RouterId) -> List<Duration> {
+  Observer.note.calls
+    .filter(call => call.args.happening is :delivered(packet, _) and packet.to == id)
+    .map(call => call.args.at)
+}
+
+test "each copy of a repeated message arrives after its own delay" (seed: u32) {
+  faults = Faults { repeated: 100, delay: Delay { shortest: 1s, longest: 3s } }
+  var simulator = Simulator.new(topology_of(2, [(0, 1, 1)]), seed)
+  simulator.set_fault(:repeat(faults.repeated), from: 0, to: 1)
+  simulator.set_fault(:delay(faults.delay), from: 0, to: 1)
+
+  // Router 0 hears nothing, so its first update is all that it sends for 4 seconds.
+  simulator.set_fault(:lose(100), from: 1, to: 0)
+  var same_rng = copy simulator.rng
+  :twice(first, second) = faults.fate(edit same_rng) else panic("every message is repeated")
+
+  simulator.detail = :messages
+  simulator.run_for(4s)
+  expect arrivals_at(1) == [min(first, second), max(first, second)]
+}
+
+test "the last arrival is that of the slowest copy of any message" (seed: u32) {
+  var simulator = Simulator.new(topology_of(2, [(0, 1, 1)]), seed)
+  simulator.set_fault_everywhere(:repeat(100))
+  simulator.set_fault_everywhere(:delay(Delay { shortest: 1s, longest: 3s }))
+  simulator.run_for(0s)
+
+  due = simulator.agenda.unordered().filter(item => item.event is :arrive(_, _))
+  expect due.size == 4 and simulator.last_arrival == due.map(item => item.at).max()
+}
+
 test "an update from before a crash doesn't make a restarted router loop" {
   var simulator = Simulator.new(topology_of(3, [(0, 1, 1), (1, 2, 1)]), seed: 0)
   simulator.run_for(1s)
