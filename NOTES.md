@@ -24,6 +24,7 @@
 - A link's cost is from 1 to 4,294,967,295. Two routers have at most one link, and none has one to
   itself.
 - A router's name is any word with no `#` or control characters, and case matters.
+- The times in `run`, `chaos` and `delay` can add up to at most 300,000,000 hours.
 - A healthy link carries a message in 10 ms, and `delay` adds to that.
 - `lose`, `repeat` and `delay` each replace their earlier setting, and apply to messages that are
   sent afterward. Percentages are whole numbers. Each copy of a repeated message has its own delay.

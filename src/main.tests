@@ -107,6 +107,18 @@ test "bad input is refused before anything runs" with scenarios {
   })
 }
 
+test "a network recovers at the latest time that a scenario can reach" with scenarios {
+  asleep = "link A B\ncrash A\ncrash B\n"
+  with_tool(() => {
+    latest = run_command("", input: asleep + "run 300000000h\nheal\nsettle")
+    expect latest.exit_code == 0 and latest.stdout.contains("1 pair connected and reachable")
+
+    // The clock used to stop here, and the routers were blamed for not recovering.
+    expect run_command("", input: asleep + "run 320255973h\nrun 1h\nheal\nsettle")
+      == refusal("line 4: the times add up to more than 300000000h")
+  })
+}
+
 // No scenario can break a rule, so these tests tamper with the simulator and then call `play`.
 fn line_of_three() -> Simulator {
   Simulator.new(scenario.parse("link A B\nlink B C").topology, 1)

@@ -6,7 +6,11 @@ import ./routes { RouterId }
 import ./safety { LinkCost }
 import ./topology { Topology }
 
-pub data Scenario { topology: Topology, commands: List<Command> }
+pub data Scenario {
+  topology: Topology,
+  commands: List<Command>,
+  total_time: Duration = 0s,  // All the times that the commands name.
+}
 
 pub type Command =
   | set_link(a: RouterId, b: RouterId, is_up: Bool)
@@ -24,6 +28,10 @@ pub type Command =
 pub data BadLine { number: Int, message: Text }
 
 type Mistake { message: Text }
+
+// A Duration stops at about 320 million hours, where timers would fall due forever. This leaves
+// room for the time that `settle` takes.
+const max_time = 300_000_000h
 
 const usages: List<Text> = [
   "link A B [COST]",
@@ -63,8 +71,19 @@ fn Scenario.add(edit self, words: [Str]) {
     else => {
       command = parse_command(words, @topology)
       if @topology.names.is_empty() { fail mistake("a scenario begins with its links") }
+      @total_time += time_named(command)
+      if @total_time > max_time { fail mistake("the times add up to more than 300000000h") }
       @commands.push(command)
     }
+  }
+}
+
+// A delay counts because `settle` waits for it.
+fn time_named(command: Command) -> Duration {
+  match command {
+    :run(duration) | :chaos(duration) => duration
+    :set_fault(:delay(delay), _) => delay.longest
+    else => 0s
   }
 }
 

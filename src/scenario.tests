@@ -48,6 +48,12 @@ test complaint {
   "explode"             => "3: there's no command called explode"
 }
 
+test "a scenario can't run the clock to its end" {
+  expect complaint("run 299999999h\nchaos 1h") == "accepted"
+  last = each("run 1ms", "chaos 1ms", "delay 0s..1ms A B", "run 320255973h")
+  expect complaint("run 300000000h\n{last}") == "4: the times add up to more than 300000000h"
+}
+
 test "routers are numbered as they appear, and a link goes both ways" {
   topology = parse("\u{feff}# A line.\r\nlink A B\r\n\r\nlink B C 5").topology
   expect topology.names == ["A", "B", "C"]
