@@ -31,6 +31,13 @@ pub spec fn Packet.offers(self, destination: RouterId, advert: Advert) -> Bool {
   @message is :update(adverts) and destination < adverts.size and adverts[destination] == advert
 }
 
+pub spec fn Packet.asks(self, neighbor: RouterId, destination: RouterId, seqno: Seqno) -> Bool {
+  @to == neighbor
+    and @message is :request(request)
+    and request.destination == destination
+    and request.seqno == seqno
+}
+
 type Asked { neighbor: RouterId, seqno: Seqno, at: Duration }
 
 pub type Router {
@@ -43,6 +50,10 @@ pub type Router {
   claim @id < @entries.size and @entries[@id].route is none
   // Every route follows an offer that the router really has.
   claim every destination, entry in @entries { entry.follows(@neighbors, destination) }
+  // That's the cheapest safe offer, and there's a route whenever an offer is safe.
+  claim every destination, entry in @entries {
+    destination == @id or entry.is_cheapest_safe(@neighbors, destination)
+  }
   // Records never get worse.
   claim every method {
     @id == old @id and @entries.size == old @entries.size and every destination, entry in @entries {
@@ -75,6 +86,7 @@ pub fn Router.boot(id: RouterId, links: [Link], records: [Advert?], now: Duratio
   }
 
   claim every neighbor in result.neighbors { neighbor.adverts.is_empty() }
+  claim result.asked.is_empty()
 
   var entries = records.map(record => Entry.without_route(record))
   entries[id] = Entry.without_route(improved(records[id], Advert { seqno: 0, cost: 0 }))
@@ -87,6 +99,7 @@ pub fn Router.records(self) -> List<Advert?> { @entries.map(entry => entry.recor
 // Handles a packet, and returns those to send. One that isn't from a neighbor is ignored.
 pub fn Router.receive(edit self, packet: Packet, now: Duration) -> List<Packet> {
   claim every reply in result { @stands_behind(reply) }
+  claim notes_only_what_is_sent(old @asked, @asked, result, now)
   claim every from: RouterId, destination: RouterId, advert: Advert {
     if @has_heard(from, destination, advert) {
       (old self).has_heard(from, destination, advert)
@@ -108,17 +121,17 @@ pub fn Router.receive(edit self, packet: Packet, now: Duration) -> List<Packet> 
 // and a request for each number that it needs. So a request that's lost is made again.
 pub fn Router.wake(edit self, now: Duration) -> List<Packet> {
   claim every packet in result { @stands_behind(packet) }
+  claim notes_only_what_is_sent(old @asked, @asked, result, now)
   claim every from: RouterId, destination: RouterId, advert: Advert {
     if @has_heard(from, destination, advert) { (old self).has_heard(from, destination, advert) }
   }
 
   // For each other destination, it now has a route as cheap as any offer, or else it has just
-  // asked.
+  // asked for a number that would make the cheapest offer safe.
   claim every destination, entry in @entries {
     destination == @id
       or entry.is_cheapest(@neighbors, destination)
-      or asks_for(result, destination)
-      or asked_lately(old @asked, destination, now)
+      or has_just_asked(@asked, entry, @neighbors, destination, now)
   }
 
   for edit neighbor in @neighbors {
@@ -131,14 +144,33 @@ pub fn Router.wake(edit self, now: Duration) -> List<Packet> {
   updates + @requests(now)
 }
 
-spec fn asks_for(packets: [Packet], destination: RouterId) -> Bool {
-  any packet in packets {
-    packet.message is :request(request) and request.destination == destination
-  }
+// The latest request for this destination is under 2 seconds old, and is still the one to make.
+spec fn has_just_asked(
+  asked: Map<RouterId, Asked>,
+  entry: Entry,
+  neighbors: [Neighbor],
+  destination: RouterId,
+  now: Duration,
+) -> Bool {
+  asked.get(destination) is some(last)
+    and now - last.at < 2s
+    and entry.is_worth_asking(neighbors, destination, last.neighbor, last.seqno)
 }
 
-spec fn asked_lately(asked: Map<RouterId, Asked>, destination: RouterId, now: Duration) -> Bool {
-  asked.get(destination) is some(last) and now - last.at < retry_interval
+// Each note that's new has the present time, and its request is among the packets. A router starts
+// with no notes, so every note is of a request that was sent when the note says.
+spec fn notes_only_what_is_sent(
+  before: Map<RouterId, Asked>,
+  after: Map<RouterId, Asked>,
+  packets: [Packet],
+  now: Duration,
+) -> Bool {
+  every destination: RouterId {
+    if after.get(destination) is some(note) and before.get(destination) != note {
+      note.at == now
+        and any packet in packets { packet.asks(note.neighbor, destination, note.seqno) }
+    }
+  }
 }
 
 fn Router.updates(self) -> List<Packet> {
@@ -150,18 +182,20 @@ fn Router.updates(self) -> List<Packet> {
 
 fn Router.requests(edit self, now: Duration) -> List<Packet> {
   claim every packet in result { packet.from == @id and packet.message is :request(_) }
+  claim notes_only_what_is_sent(old @asked, @asked, result, now)
   claim every destination, entry in @entries {
-    if destination != @id and entry.is_cheapest_safe(@neighbors, destination) {
-      entry.is_cheapest(@neighbors, destination)
-        or asks_for(result, destination)
-        or asked_lately(old @asked, destination, now)
-    }
+    destination == @id
+      or entry.is_cheapest(@neighbors, destination)
+      or has_just_asked(@asked, entry, @neighbors, destination, now)
   }
 
   var packets = List<Packet>()
   for destination, entry in @entries {
-    invariant every later: RouterId {
-      later < destination or @asked.get(later) == (old @asked).get(later)
+    invariant notes_only_what_is_sent(old @asked, @asked, packets, now)
+    invariant every done in 0..destination {
+      done == @id
+        or @entries[done].is_cheapest(@neighbors, done)
+        or has_just_asked(@asked, @entries[done], @neighbors, done, now)
     }
 
     if destination == @id { continue }

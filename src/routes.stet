@@ -109,8 +109,12 @@ pub data Need { neighbor: RouterId, seqno: Seqno }
 
 // A router needs a fresher number if its cheapest offer is unsafe, and it has no route as cheap.
 pub fn Entry.need(self, neighbors: [Neighbor], destination: RouterId) -> Need? {
-  claim if result is none and @is_cheapest_safe(neighbors, destination) {
-    @is_cheapest(neighbors, destination)
+  claim if @is_cheapest_safe(neighbors, destination) {
+    (result is none) == @is_cheapest(neighbors, destination)
+  }
+
+  claim if result is some(need) {
+    @is_worth_asking(neighbors, destination, need.neighbor, need.seqno)
   }
 
   record = try @record
@@ -118,6 +122,30 @@ pub fn Entry.need(self, neighbors: [Neighbor], destination: RouterId) -> Need? {
   if is_safe(cheapest.offer, record) { return none }
   if @route is some(route) and route.advert.cost <= cheapest.advert.cost { return none }
   Need { neighbor: cheapest.next_hop, seqno: seqno_needed(cheapest.offer.cost, record) }
+}
+
+// The neighbor that's asked has the cheapest offer of all. That offer is unsafe, and would be safe
+// with this number.
+pub spec fn Entry.is_worth_asking(
+  self,
+  neighbors: [Neighbor],
+  destination: RouterId,
+  asked: RouterId,
+  seqno: Seqno,
+) -> Bool {
+  any neighbor in neighbors {
+    neighbor.id == asked
+      and neighbor.offer(destination) is some(offer)
+      and nobody_offers_less(neighbors, destination, offer.cost + neighbor.link_cost)
+      and not is_safe(offer, @record)
+      and is_safe(Advert { seqno, cost: offer.cost }, @record)
+  }
+}
+
+spec fn nobody_offers_less(neighbors: [Neighbor], destination: RouterId, cost: Int) -> Bool {
+  every neighbor in neighbors {
+    if neighbor.offer(destination) is some(offer) { cost <= offer.cost + neighbor.link_cost }
+  }
 }
 
 // There's a route if any offer is safe, and none of those offers is cheaper.
