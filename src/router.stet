@@ -48,6 +48,7 @@ pub type Router {
   asked: Map<RouterId, Asked> = Map(),  // The latest request that was sent, by destination.
 }
   claim @id < @entries.size and @entries[@id].route is none
+  claim @entries[@id].record is some(own) and own.cost == 0
   // Every route follows an offer that the router really has.
   claim every destination, entry in @entries { entry.follows(@neighbors, destination) }
   // That's the cheapest safe offer, and there's a route whenever an offer is safe.
@@ -89,7 +90,7 @@ pub fn Router.boot(id: RouterId, links: [Link], records: [Advert?], now: Duratio
   claim result.asked.is_empty()
 
   var entries = records.map(record => Entry.without_route(record))
-  entries[id] = Entry.without_route(improved(records[id], Advert { seqno: 0, cost: 0 }))
+  entries[id] = Entry.without_route(Advert { seqno: records[id]?.seqno else 0, cost: 0 })
   neighbors = links.map(link => Neighbor { id: link.neighbor, link_cost: link.cost })
   Router { id, neighbors, entries, wake_at: now }
 }
@@ -106,6 +107,14 @@ pub fn Router.receive(edit self, packet: Packet, now: Duration) -> List<Packet> 
         or (from == packet.from and packet.offers(destination, advert))
     }
   }
+
+  // A neighbor's request is answered or passed on, unless the router has no route to pass it along.
+  claim if packet.message is :request(request) and (old self).has_neighbor(packet.from) {
+    @has_dealt_with(request, now)
+  }
+
+  // Its own number rises only when it's asked to, and only as far as it's asked.
+  claim @own_seqno() == (old self).own_seqno() or packet.asks(packet.to, @id, @own_seqno())
 
   sender = @neighbors.find_where(neighbor => neighbor.id == packet.from) else return []
   match packet.message {
@@ -142,6 +151,27 @@ pub fn Router.wake(edit self, now: Duration) -> List<Packet> {
   @wake_at = now + update_interval
   updates = @updates()
   updates + @requests(now)
+}
+
+pub spec fn Router.has_neighbor(self, id: RouterId) -> Bool {
+  any neighbor in @neighbors { neighbor.id == id }
+}
+
+spec fn Router.own_seqno(self) -> Seqno { @advert(@id)?.seqno else 0 }
+
+// If the router has the number, it's about to advertise it, and the destination always has it.
+// Otherwise its next hop has been asked for that number or a higher one, in the last 2 seconds.
+spec fn Router.has_dealt_with(self, request: Request, now: Duration) -> Bool {
+  if @advert(request.destination) is some(advert) and advert.seqno >= request.seqno {
+    @wake_at <= now + 100ms
+  } else if @entries.get(request.destination)?.route is some(route) {
+    @asked.get(request.destination) is some(last)
+      and last.neighbor == route.next_hop
+      and last.seqno >= request.seqno
+      and now - last.at < 2s
+  } else {
+    request.destination != @id
+  }
 }
 
 // The latest request for this destination is under 2 seconds old, and is still the one to make.
