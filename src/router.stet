@@ -68,6 +68,12 @@ pub spec fn Router.has_heard(self, from: RouterId, destination: RouterId, advert
   }
 }
 
+// What it has to tell its neighbors: its own number at no cost, or else its route.
+pub spec fn Router.advertises(self, destination: RouterId) -> Advert? {
+  entry = try @entries.get(destination)
+  if destination == @id { entry.record } else { (try entry.route).advert }
+}
+
 // The packet is this router's, and advertises nothing that beats its records.
 pub spec fn Router.stands_behind(self, packet: Packet) -> Bool {
   packet.from == @id and every destination: RouterId, advert: Advert {
@@ -108,6 +114,19 @@ pub fn Router.receive(edit self, packet: Packet, now: Duration) -> List<Packet> 
     }
   }
 
+  // A neighbor's update replaces its offers.
+  claim if packet.message is :update(adverts) and (old self).has_neighbor(packet.from) {
+    any neighbor in @neighbors {
+      neighbor.id == packet.from and neighbor.adverts == adverts and neighbor.heard_at == now
+    }
+  }
+
+  // No packet puts the next update off, and news brings it forward.
+  claim @wake_at <= old @wake_at
+  claim every destination: RouterId {
+    @advertises(destination) == (old self).advertises(destination) or @wake_at <= now + 100ms
+  }
+
   // A neighbor's request is answered or passed on, unless the router has no route to pass it along.
   claim if packet.message is :request(request) and (old self).has_neighbor(packet.from) {
     @has_dealt_with(request, now)
@@ -143,6 +162,19 @@ pub fn Router.wake(edit self, now: Duration) -> List<Packet> {
       or has_just_asked(@asked, entry, @neighbors, destination, now)
   }
 
+  // Every neighbor is told all that it advertises, and will be again in 4 seconds.
+  claim every neighbor in @neighbors { @updates_neighbor(neighbor.id, result) }
+  claim @wake_at == now + 4s
+
+  // It forgets the offers of just those neighbors that have been silent for 14 seconds.
+  claim @neighbors.size == old @neighbors.size and every at, before in old @neighbors {
+    if now - before.heard_at >= 14s {
+      @neighbors[at].adverts.is_empty()
+    } else {
+      @neighbors[at] == before
+    }
+  }
+
   for edit neighbor in @neighbors {
     if now - neighbor.heard_at >= hold_time { neighbor.adverts.clear() }
   }
@@ -157,12 +189,12 @@ pub spec fn Router.has_neighbor(self, id: RouterId) -> Bool {
   any neighbor in @neighbors { neighbor.id == id }
 }
 
-spec fn Router.own_seqno(self) -> Seqno { @advert(@id)?.seqno else 0 }
+spec fn Router.own_seqno(self) -> Seqno { @advertises(@id)?.seqno else 0 }
 
 // If the router has the number, it's about to advertise it, and the destination always has it.
 // Otherwise its next hop has been asked for that number or a higher one, in the last 2 seconds.
 spec fn Router.has_dealt_with(self, request: Request, now: Duration) -> Bool {
-  if @advert(request.destination) is some(advert) and advert.seqno >= request.seqno {
+  if @advertises(request.destination) is some(advert) and advert.seqno >= request.seqno {
     @wake_at <= now + 100ms
   } else if @entries.get(request.destination)?.route is some(route) {
     @asked.get(request.destination) is some(last)
@@ -203,8 +235,18 @@ spec fn notes_only_what_is_sent(
   }
 }
 
+spec fn Router.updates_neighbor(self, id: RouterId, packets: [Packet]) -> Bool {
+  any packet in packets {
+    packet.to == id
+      and packet.message is :update(adverts)
+      and adverts.size == @entries.size
+      and every destination, advert in adverts { advert == @advertises(destination) }
+  }
+}
+
 fn Router.updates(self) -> List<Packet> {
   claim every packet in result { @stands_behind(packet) }
+  claim every neighbor in @neighbors { @updates_neighbor(neighbor.id, result) }
 
   adverts = List.filled_by(@entries.size, destination => @advert(destination))
   @neighbors.map(neighbor => Packet { from: @id, to: neighbor.id, message: :update(adverts) })
@@ -300,6 +342,10 @@ fn choose_routes(edit entries: List<Entry>, neighbors: [Neighbor], own_id: Route
         and entry.follows(neighbors, destination)
         and entry.is_cheapest_safe(neighbors, destination)
     }
+  }
+
+  claim result or every destination, entry in entries {
+    entry.route?.advert == (old entries)[destination].route?.advert
   }
 
   var has_news = false

@@ -97,6 +97,7 @@ pub fn Entry.choose(edit self, neighbors: [Neighbor], destination: RouterId) -> 
   claim is_as_strict(@record, old @record)
   claim @follows(neighbors, destination)
   claim @is_cheapest_safe(neighbors, destination)
+  claim result == (@route?.advert != (old @route)?.advert)
 
   advertised = @route?.advert
   @route = cheapest_safe_route(neighbors, destination, @record, @route?.next_hop)
