@@ -1,6 +1,8 @@
 // Routers, and the packets on their way between them. This module says what can happen, but not
 // when: its caller may wake, crash and restart any router, and deliver, repeat or lose any packet,
 // in any order and with any clock.
+part at_rest
+
 import ./router { Link, Packet, Router }
 import ./routes { Route, RouterId }
 import ./safety { Advert, is_safe }
@@ -15,8 +17,12 @@ pub type Network {
   in_flight: Map<PacketId, Packet> = Map(),
   next_packet: PacketId = 0,
 }
-  claim every id, node in @nodes {
-    if node is :running(router) { router.id == id }
+  claim @links.size == @nodes.size and every id, node in @nodes {
+    match node {
+      :running(router) =>
+        router.id == id and router.entries.size == @nodes.size and router.has_links(@links[id])
+      :crashed(records) => records.size == @nodes.size
+    }
   }
   // Nothing that a router has heard, or has yet to hear, beats the record of the one that said it.
   claim every node in @nodes {

@@ -66,6 +66,72 @@ test "a repeated packet arrives though the original is lost" {
   expect network.route(1, 0)?.next_hop == 0
 }
 
+// Gives each router a turn every 4 seconds, and carries every packet that its link can.
+fn Network.run_rounds(edit self, count: Int, failed: FailedLinks, edit now: Duration) {
+  for _ in 0..count {
+    now += 4s
+    for id in 0..@size() {
+      var pending = @wake(id, now)
+      while pending.pop() is some(packet) {
+        ends = (@packet(packet).from, @packet(packet).to)
+        if failed.has(ends) { @lose(packet) } else { pending.append(@deliver(packet, now)) }
+      }
+    }
+  }
+}
+
+test "a network isn't at rest while there's news to hear, or an offer to drop" {
+  expect not kite().is_at_rest(Set())
+
+  var network = settled_kite()
+  expect network.is_at_rest(Set())
+  expect not network.is_at_rest(Set.of([(0, 3), (3, 0)]))
+  network.crash(2)
+  expect not network.is_at_rest(Set())
+}
+
+test "a network isn't at rest while a router needs a fresher number" {
+  var network = settled_kite(), now = 0s
+  failed: FailedLinks = Set.of([(0, 1), (1, 0)])
+  for _ in 0..10 {
+    now += 4s
+    for id in 0..4 {
+      for packet in network.wake(id, now) {
+        sent = copy network.packet(packet)
+        is_carried = sent.message is :update(_) and not failed.has((sent.from, sent.to))
+        if is_carried { _ = network.deliver(packet, now) } else { network.lose(packet) }
+      }
+    }
+  }
+
+  expect network.route(1, 0) is none and not network.is_at_rest(failed)
+  network.run_rounds(4, failed, edit now)
+  expect network.route(1, 0)?.next_hop == 3 and network.is_at_rest(failed)
+}
+
+fn Network.all_routes(self) -> List<List<Route?>> {
+  List.filled_by(@size(), id => List.filled_by(@size(), to => @route(id, to)))
+}
+
+test "a network comes to rest after any failures, and then no route changes" {
+  var network = settled_kite(), now = 0s, failed: FailedLinks = Set()
+  for (a, b) in [(0, 1), (1, 2), (2, 3), (3, 0), (1, 3)] {
+    if each(false, true) { failed.extend([(a, b), (b, a)]) }
+  }
+
+  if each(none, 0, 1) is some(id) { network.crash(id) }
+  while not network.is_at_rest(failed) {
+    expect now < 1m
+    network.run_rounds(1, failed, edit now)
+  }
+
+  routes = network.all_routes()
+  for _ in 0..5 {
+    network.run_rounds(1, failed, edit now)
+    expect network.is_at_rest(failed) and network.all_routes() == routes
+  }
+}
+
 test "next hops never form a loop, in whatever order things happen" (seed: u32) {
   var network = settled_kite(), rng = random.new(seed), now = 0s
   for _ in 0..500 {

@@ -55,12 +55,27 @@ pub type Router {
   claim every destination, entry in @entries {
     destination == @id or entry.is_cheapest_safe(@neighbors, destination)
   }
+  // Its links never change.
+  claim every method { has_same_links(old @neighbors, @neighbors) }
   // Records never get worse.
   claim every method {
     @id == old @id and @entries.size == old @entries.size and every destination, entry in @entries {
       is_as_strict(entry.record, (old @entries)[destination].record)
     }
   }
+
+spec fn has_same_links(before: [Neighbor], after: [Neighbor]) -> Bool {
+  after.size == before.size and every at, neighbor in after {
+    neighbor.id == before[at].id and neighbor.link_cost == before[at].link_cost
+  }
+}
+
+// It has a neighbor for each of these links, and no others.
+pub spec fn Router.has_links(self, links: [Link]) -> Bool {
+  @neighbors.size == links.size and every at, neighbor in @neighbors {
+    neighbor.id == links[at].neighbor and neighbor.link_cost == links[at].cost
+  }
+}
 
 pub spec fn Router.has_heard(self, from: RouterId, destination: RouterId, advert: Advert) -> Bool {
   any neighbor in @neighbors {
@@ -94,6 +109,7 @@ pub fn Router.boot(id: RouterId, links: [Link], records: [Advert?], now: Duratio
 
   claim every neighbor in result.neighbors { neighbor.adverts.is_empty() }
   claim result.asked.is_empty()
+  claim result.has_links(links)
 
   var entries = records.map(record => Entry.without_route(record))
   entries[id] = Entry.without_route(Advert { seqno: records[id]?.seqno else 0, cost: 0 })
@@ -281,7 +297,7 @@ fn Router.requests(edit self, now: Duration) -> List<Packet> {
   packets
 }
 
-fn Router.advert(self, destination: RouterId) -> Advert? {
+pub fn Router.advert(self, destination: RouterId) -> Advert? {
   entry = try @entries.get(destination)
   if destination == @id { entry.record } else { entry.route?.advert }
 }
