@@ -38,8 +38,11 @@ pub data Settled { took: Duration, connected_pairs: Int, separated_pairs: Int }
 const lull = hold_time + 2 * update_interval
 
 // Switches off the message faults, waits for delayed messages, and runs until there's a lull. Then
-// checks that routers reach each other if they're connected, and otherwise have no route.
+// checks that routers reach each other if they're connected, and otherwise have no route, and that
+// nothing is left to change.
 pub fn settle(edit simulator: Simulator) -> Settled {
+  claim if succeeds { simulator.has_right_routes() }
+
   // Each router is allowed a full lull to pass the news on, which is far more than it needs.
   settle_within(edit simulator, lull * (simulator.size() + 2))
 }
@@ -56,6 +59,7 @@ fn settle_within(edit simulator: Simulator, patience: Duration) -> Settled {
   }
 
   (connected_pairs, separated_pairs) = check_pairs(simulator)
+  if not simulator.is_at_rest() { fail Unsettled.still_busy }
   Settled { took: max(simulator.last_activity - start, 0s), connected_pairs, separated_pairs }
 }
 

@@ -86,6 +86,18 @@ test "a network isn't settled while a router keeps asking, though no route chang
   expect 111s < simulator.last_activity and simulator.now <= 111s + 22s + 4s
 }
 
+test "a network on a dearer path isn't at rest, though it's quiet and everyone is reached" {
+  // Router 2 never hears from 1, so it keeps to its dear link.
+  var simulator = Simulator.new(topology_of(3, [(0, 1, 1), (1, 2, 1), (0, 2, 5)]), seed: 0)
+  simulator.set_fault(:lose(100), from: 1, to: 2)
+  simulator.run_for(1m)
+  expect check_pairs(simulator) succeeds
+  expect not simulator.is_at_rest()
+
+  expect settle(edit simulator) succeeds
+  expect simulator.route(2, 0)?.advert.cost == 2
+}
+
 data Wire { a: RouterId, b: RouterId, cost: LinkCost, is_up: Bool = true }
 
 // The cost of the cheapest path between each two routers, by Floyd and Warshall's method.

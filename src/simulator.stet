@@ -3,7 +3,7 @@
 import random { Rng }
 import ./faults { Fault, Faults }
 import ./monitor { Monitor }
-import ./network { Network, PacketId }
+import ./network { FailedLinks, Network, PacketId }
 import ./observer { Detail, Happening, Observer }
 import ./routes { Route, RouterId }
 import ./topology { Topology }
@@ -15,9 +15,6 @@ type Scheduled { at: Duration, order: Int, event: Event }
 
 fn is_earlier(a: Scheduled, b: Scheduled) -> Bool { (a.at, a.order) < (b.at, b.order) }
 
-// One direction of a link.
-type Channel { is_up: Bool = true, faults: Faults = Faults {} }
-
 pub type Simulator {
   pub readonly topology: Topology,
   pub readonly now: Duration = 0s,
@@ -27,7 +24,8 @@ pub type Simulator {
   pub detail: Detail = :off,
   network: Network,
   monitor: Monitor,
-  channels: Map<(RouterId, RouterId), Channel>,
+  failed: FailedLinks = Set(),
+  faults: Map<(RouterId, RouterId), Faults>,  // For each direction of each link.
   rng: Rng,
   agenda: Heap<Scheduled> = Heap(),
   next_order: Int = 0,
@@ -35,14 +33,14 @@ pub type Simulator {
 
 // Every router is running, but nothing has been sent yet.
 pub fn Simulator.new(take topology: Topology, seed: Int) -> Simulator {
-  var channels = Map<(RouterId, RouterId), Channel>()
+  var faults = Map<(RouterId, RouterId), Faults>()
   for from, links in topology.links {
-    for link in links { channels[(from, link.neighbor)] = Channel {} }
+    for link in links { faults[(from, link.neighbor)] = Faults {} }
   }
 
   network = Network.new(topology.links)
   monitor = Monitor.new(network.size())
-  var simulator = Simulator { topology, network, monitor, channels, rng: random.new(seed) }
+  var simulator = Simulator { topology, network, monitor, faults, rng: random.new(seed) }
   for id in 0..simulator.size() { simulator.boot(id) }
   simulator
 }
@@ -55,26 +53,36 @@ pub fn Simulator.route(self, id: RouterId, destination: RouterId) -> Route? {
   @network.route(id, destination)
 }
 
-pub fn Simulator.is_link_up(self, a: RouterId, b: RouterId) -> Bool { @channels[(a, b)].is_up }
+pub fn Simulator.is_link_up(self, a: RouterId, b: RouterId) -> Bool { not @failed.has((a, b)) }
+
+// Nothing is left to change, unless a packet that's still on its way brings old news.
+pub fn Simulator.is_at_rest(self) -> Bool {
+  claim if result { @has_right_routes() }
+
+  @network.is_at_rest(@failed)
+}
+
+pub spec fn Simulator.has_right_routes(self) -> Bool { @network.has_right_routes(@failed) }
 
 // The routers at its ends aren't told.
 pub fn Simulator.set_link(edit self, a: RouterId, b: RouterId, is_up: Bool) {
   @show(:link_changed(a, b, is_up))
-  @channels[(a, b)].is_up = is_up
-  @channels[(b, a)].is_up = is_up
+  for direction in [(a, b), (b, a)] {
+    if is_up { _ = @failed.swap_remove(direction) } else { @failed.add(direction) }
+  }
 }
 
 // A fault applies to the packets that are sent from now on.
 pub fn Simulator.set_fault(edit self, fault: Fault, from: RouterId, to: RouterId) {
-  @channels[(from, to)].faults.set(fault)
+  @faults[(from, to)].set(fault)
 }
 
 pub fn Simulator.set_fault_everywhere(edit self, fault: Fault) {
-  for _, edit channel in @channels { channel.faults.set(fault) }
+  for _, edit faults in @faults { faults.set(fault) }
 }
 
 pub fn Simulator.clear_faults(edit self) {
-  for _, edit channel in @channels { channel.faults = Faults {} }
+  for _, edit faults in @faults { faults = Faults {} }
 }
 
 // The packets that it has already sent are still delivered.
@@ -138,8 +146,8 @@ fn Simulator.arrive(edit self, packet: PacketId, sent_at: Duration) {
 fn Simulator.transmit(edit self, packet: PacketId) {
   if @network.packet(packet).message is :request(_) { @last_activity = @now }
 
-  channel = @channels[@ends(packet)]
-  fate = if channel.is_up { channel.faults.fate(edit @rng) } else { :lost }
+  (from, to) = @ends(packet)
+  fate = if @is_link_up(from, to) { @faults[(from, to)].fate(edit @rng) } else { :lost }
   match fate {
     :lost => @lose(packet)
     :once(after) => @schedule_arrival(packet, after)

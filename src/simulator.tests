@@ -66,7 +66,7 @@ pub fn plant_route(edit simulator: Simulator, id: RouterId, to: RouterId, next_h
 
 // No command can do this, and the rules aren't meant to recover from it.
 pub fn fail_one_way(edit simulator: Simulator, from: RouterId, to: RouterId) {
-  simulator.channels[(from, to)].is_up = false
+  simulator.failed.add((from, to))
 }
 
 test "the run stops at the very event that closes a loop, whichever routers it's among" {
