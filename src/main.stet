@@ -62,8 +62,13 @@ fn complain(exit_code: u8, message: Str) -> u8 {
   io.report(exit_code, "mesh: {system.unquoted_line(message)}")
 }
 
-// Returns the exit code.
-fn play(edit simulator: Simulator, commands: [Command], seed: Int) -> u8 {
+// Returns the exit code. Its ports only take output, so nothing outside can affect the run.
+fn play(edit simulator: Simulator, commands: [Command], seed: Int) -> u8
+    uses Console, Log, Observer {
+  // Nothing on the way here swallows a loop, and no event follows one.
+  claim before Simulator.check(_, _) { Simulator.check never failed }
+  claim result == if Simulator.check failed _ or reachability.settle failed _ { 1 } else { 0 }
+
   // Chaos has its own stream, so it breaks the same things whatever the message faults are.
   var chaos_rng = random.stream(seed, 1)
   for command in commands {
@@ -82,6 +87,12 @@ fn play(edit simulator: Simulator, commands: [Command], seed: Int) -> u8 {
 }
 
 fn main() -> u8 {
+  claim every play(_, _, _) returned exit_code { result == exit_code }
+
+  // The seed is the only source of chance, and time is simulated.
+  claim never uses Clock
+  claim never uses Random
+
   options = cli.read<Options>("mesh") catch e { return cli.report(e) }
   input = io.reader_or_stdin(options.file?.path()).read_all() catch e { return complain(2, "{e}") }
   text = input.utf8() else return complain(2, "the scenario isn't UTF-8 text")

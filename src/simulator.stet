@@ -30,9 +30,22 @@ pub type Simulator {
   agenda: Heap<Scheduled> = Heap(),
   next_order: Int = 0,
 }
+  // No event goes unchecked.
+  claim every method except [check] {
+    if succeeds and is_checked(old @network, old @monitor) { is_checked(@network, @monitor) }
+  }
+
+// The monitor has every router's present routes, and there's no loop among them.
+spec fn is_checked(network: Network, monitor: Monitor) -> Bool {
+  monitor.has_no_loop() and every id: RouterId, destination: RouterId {
+    monitor.route(id, destination) == network.route(id, destination)
+  }
+}
 
 // Every router is running, but nothing has been sent yet.
 pub fn Simulator.new(take topology: Topology, seed: Int) -> Simulator {
+  claim is_checked(result.network, result.monitor)
+
   var faults = Map<(RouterId, RouterId), Faults>()
   for from, links in topology.links {
     for link in links { faults[(from, link.neighbor)] = Faults {} }
@@ -189,12 +202,35 @@ fn Simulator.show(self, happening: Happening) {
 
 // Runs after each event at a router. An event can't change any other router's routes.
 fn Simulator.check(edit self, id: RouterId) {
+  // It fails if this router's routes close a loop, whatever they are.
+  claim if succeeds and (old @monitor).has_no_loop() { @monitor.has_no_loop() }
+  claim if succeeds { has_noted(old @monitor, @monitor, @network, id, @size()) }
+
   @events_checked += 1
   for destination in 0..@size() {
+    invariant has_noted(old @monitor, @monitor, @network, id, destination)
+
     route = @route(id, destination)
     if not @monitor.note(id, destination, route) { continue }
     @show(:route_changed(id, destination, route))
     @last_activity = @now
     if @monitor.loop_through(id, destination) is some(found) { fail found }
+  }
+}
+
+// The monitor has taken this router's routes to the first `count` destinations, and nothing else.
+spec fn has_noted(
+  before: Monitor,
+  after: Monitor,
+  network: Network,
+  id: RouterId,
+  count: Int,
+) -> Bool {
+  every other: RouterId, destination: RouterId {
+    if other == id and destination < count {
+      after.route(id, destination) == network.route(id, destination)
+    } else {
+      after.route(other, destination) == before.route(other, destination)
+    }
   }
 }
