@@ -12,7 +12,7 @@ pub type PacketId = Int
 type Node = running(Router) | crashed(records: List<Advert?>)
 
 pub type Network {
-  links: List<List<Link>>,  // By router.
+  pub readonly links: List<List<Link>>,  // By router.
   nodes: List<Node>,
   in_flight: Map<PacketId, Packet> = Map(),
   next_packet: PacketId = 0,
@@ -29,6 +29,7 @@ pub type Network {
     if node is :running(router) { has_heard_only_truth(@nodes, router) }
   }
   claim every _, packet in @in_flight { is_truthful(@nodes, packet) }
+  claim every id, _ in @in_flight { id < @next_packet }
   // What was unsafe for a router stays unsafe, through crashes, restarts and everything else.
   claim every method { keeps_refusing(old @nodes, @nodes) }
 
@@ -47,6 +48,11 @@ spec fn keeps_refusing(before: [Node], after: [Node]) -> Bool {
   every id: RouterId, destination: RouterId, advert: Advert {
     if refuses(before, id, destination, advert) { refuses(after, id, destination, advert) }
   }
+}
+
+// It's the same network, with the same links, and no router has forgotten what it refused.
+pub spec fn Network.continues(self, earlier: Network) -> Bool {
+  @links == earlier.links and keeps_refusing(earlier.nodes, @nodes)
 }
 
 spec fn has_heard_only_truth(nodes: [Node], router: Router) -> Bool {
@@ -148,6 +154,9 @@ pub fn Network.boot(edit self, id: RouterId, now: Duration) {
 // Returns the packets that the router sent, as `deliver` does.
 pub fn Network.wake(edit self, id: RouterId, now: Duration) -> List<PacketId> {
   claim changes_only(id, old @nodes, @nodes)
+  claim if (old self).is_up(id) {
+    any Router.wake(_, at) returned packets { at == now and @carries(result, packets) }
+  }
 
   :running(router) = edit @nodes[id] else return []
   packets = router.wake(now)
@@ -157,6 +166,11 @@ pub fn Network.wake(edit self, id: RouterId, now: Duration) -> List<PacketId> {
 // A packet for a router that's down is lost.
 pub fn Network.deliver(edit self, id: PacketId, now: Duration) -> List<PacketId> {
   claim (old @in_flight).get(id) is some(packet) and changes_only(packet.to, old @nodes, @nodes)
+  claim if (old @in_flight).get(id) is some(packet) and (old self).is_up(packet.to) {
+    any Router.receive(_, given, at) returned replies {
+      given == packet and at == now and @carries(result, replies)
+    }
+  }
 
   packet = @in_flight.swap_remove(id) else panic("the packet is still in flight")
   :running(router) = edit @nodes[packet.to] else return []
@@ -169,8 +183,14 @@ pub fn Network.lose(edit self, id: PacketId) { _ = @in_flight.swap_remove(id) }
 // Returns the copy.
 pub fn Network.repeat(edit self, id: PacketId) -> PacketId { @launch(@packet(id)) }
 
+// These packets are in flight, under these ids.
+spec fn Network.carries(self, ids: [PacketId], packets: [Packet]) -> Bool {
+  ids.size == packets.size and every at, id in ids { @in_flight.get(id) == packets[at] }
+}
+
 fn Network.send(edit self, take packets: List<Packet>) -> List<PacketId> {
   proved require every packet in packets { is_truthful(@nodes, packet) }
+  claim @carries(result, old packets)
 
   var ids = List<PacketId>()
   for packet in take packets { ids.push(@launch(packet)) }

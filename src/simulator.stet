@@ -30,6 +30,9 @@ pub type Simulator {
   agenda: Heap<Scheduled> = Heap(),
   next_order: Int = 0,
 }
+  // The network has the scenario's links, and is never swapped for one that has forgotten anything.
+  claim @network.links == @topology.links
+  claim every method { @network.continues(old @network) }
   // No event goes unchecked.
   claim every method except [check] {
     if succeeds and is_checked(old @network, old @monitor) { is_checked(@network, @monitor) }
