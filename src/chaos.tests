@@ -1,5 +1,6 @@
 import ./faults { Delay }
 import ./fixtures { topology_of }
+import ./observer { Happening, Observer }
 import ./reachability { Settled, settle }
 
 test "a ring settles after chaos, and is whole again once it's healed" (seed: u32) {
@@ -15,4 +16,51 @@ test "a ring settles after chaos, and is whole again once it's healed" (seed: u3
 
   heal(edit simulator)
   expect settle(edit simulator) is Settled { connected_pairs: 10, separated_pairs: 0, .. }
+}
+
+// Three routers that are all linked, with failures and repairs traced.
+fn traced_triangle() -> Simulator {
+  var simulator = Simulator.new(topology_of(3, [(0, 1, 1), (1, 2, 1), (0, 2, 1)]), seed: 0)
+  simulator.detail = :routes
+  simulator
+}
+
+fn upheavals() -> List<Happening> {
+  Observer.note.calls
+    .map(call => call.args.happening)
+    .filter(happening => happening is not :route_changed(_, _, _))
+}
+
+test "chaos breaks and repairs every link and router, and counts what it broke" {
+  var simulator = traced_triangle(), rng = random.new(each(1, 2, 3))
+  damage = run(edit simulator, 20m, edit rng)
+
+  seen = upheavals()
+  expect damage.link_failures == seen.count(happening => happening is :link_changed(_, _, false))
+  expect damage.crashes == seen.count(happening => happening is :crashed(_))
+  for (a, b) in [(0, 1), (1, 2), (0, 2)] {
+    expect seen.has(:link_changed(a, b, false)) and seen.has(:link_changed(a, b, true))
+  }
+
+  for id in 0..3 { expect seen.has(:crashed(id)) and seen.has(:restarted(id)) }
+}
+
+test "chaos keeps about a fifth of the network down" {
+  var simulator = traced_triangle(), rng = random.new(1), links_down = 0, routers_down = 0
+  simulator.detail = :off
+  for _ in 0..500 {
+    _ = run(edit simulator, 10s, edit rng)
+    links_down += [(0, 1), (1, 2), (0, 2)].count(((a, b)) => not simulator.is_link_up(a, b))
+    routers_down += [0, 1, 2].count(id => not simulator.is_running(RouterId(id)))
+  }
+
+  expect 225 < links_down < 375 and 225 < routers_down < 375  // Of 1,500 each.
+}
+
+test "healing touches only what's down" {
+  var simulator = traced_triangle()
+  simulator.set_link(2, 0, is_up: false)
+  simulator.crash(1)
+  heal(edit simulator)
+  expect upheavals()[2..] == [:link_changed(0, 2, true), :restarted(1)]
 }

@@ -1,3 +1,4 @@
+import ./fixtures { topology_of }
 import ./router { Request }
 
 // No scenario can cause these, so they aren't among main's tests.
@@ -7,10 +8,22 @@ test "a broken rule is reported with the routers' names" {
     == "packets for A go in a loop: C -> B -> C"
   expect unsettled(:unreachable(2, 0), names) == "C can't reach A, though they're connected"
   expect unsettled(:leftover_route(2, 0), names) == "C has a route to A, though it's cut off"
+  expect unsettled(:still_busy, names) == "the network doesn't settle"
 }
 
 test "a delivered message shows how old it is" {
   request = Packet { from: 0, to: 1, message: :request(Request { destination: 2, seqno: 4 }) }
   expect happening(:delivered(request, 61.05s), ["A", "B", "C"])
     == "delivered, sent at 61.050s: A asks B for seqno 4 of C"
+}
+
+test "the end of chaos lists what's still down" {
+  var simulator = Simulator.new(topology_of(3, [(0, 1, 1), (1, 2, 1), (0, 2, 1)]), seed: 0)
+  expect damage(Damage { link_failures: 1, crashes: 2 }, simulator)
+    == "chaos ends after 1 link failure and 2 crashes; nothing is down"
+
+  simulator.set_link(2, 0, is_up: false)
+  simulator.crash(1)
+  expect damage(Damage { link_failures: 2, crashes: 1 }, simulator)
+    == "chaos ends after 2 link failures and 1 crash; still down: link r0 r2, r1"
 }
