@@ -22,3 +22,25 @@ test "each copy has its own delay, within the range" {
   expect drawn.all(fate => fate is :twice(a, b) and 1.01s <= min(a, b) and max(a, b) <= 3.01s)
   expect drawn.any(fate => fate is :twice(a, b) and b < a - 1s)
 }
+
+test "delays cover the whole range" {
+  drawn = fates(Faults { delay: Delay { shortest: 1s, longest: 3s } })
+  expect drawn.any(fate => fate is :once(after) and after < 1.05s)
+  expect drawn.any(fate => fate is :once(after) and after > 2.97s)
+}
+
+test "a fault replaces the earlier one of its kind, and leaves the others" (
+  before: Faults,
+  percent: Percent,
+  delay: Delay,
+) {
+  (fault, expected) = each(
+    (Fault.lose(percent), Faults { ..before, lost: percent }),
+    (Fault.repeat(percent), Faults { ..before, repeated: percent }),
+    (Fault.delay(delay), Faults { ..before, delay }),
+  )
+
+  var faults = before
+  faults.set(fault)
+  expect faults == expected
+}

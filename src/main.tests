@@ -63,6 +63,21 @@ test "the seed decides the run" with scenarios {
   })
 }
 
+// Someone may have kept a scenario and a seed that show a problem, so a change here needs a reason.
+test "a seed gives the run that it always has" with scenarios {
+  commands = "lose 30%\nrepeat 30%\ndelay 0s..5s\nchaos 5m\nheal\nsettle"
+  expected = """
+    [300.000s] chaos ends after 12 link failures and 13 crashes; still down: B
+    [325.415s] settled in 0.222s: 3 pairs connected and reachable, 0 cut off
+    [325.415s] no loops in 564 events
+
+    """
+
+  with_tool(() => {
+    expect run_command("--seed 7", input: triangle + commands) == CommandResult { stdout: expected }
+  })
+}
+
 // The lines of a trace that say what chaos broke or repaired, and when.
 fn upheavals(seed: Int, faults: Str) -> List<Text> {
   run = run_command("--seed={seed}", input: "{triangle}{faults}trace routes\nchaos 2m\n")
@@ -85,7 +100,7 @@ test "the seed decides what chaos breaks, and message faults don't" with scenari
 test "every seed has its own message faults, and the default is 1" with scenarios {
   input = triangle + "delay 0s..5s\ntrace routes\nrun 10s\n"
   with_tool(() => {
-    seeds = [-1, 0, 1, 2, 3, 1 << 32]
+    seeds = [-1, 0, 1, 2, 3, 1 << 32, 1 << 33]
     runs = seeds.map(seed => run_command("--seed={seed}", input: input).stdout)
     expect Set.of(runs).size == seeds.size
     expect run_command("", input: input).stdout == runs[2]
@@ -175,6 +190,31 @@ test "a trace shows failures, routes and messages, as it's asked to" with scenar
     """
 
   with_tool(() => expect run_command("", input: input) == CommandResult { stdout: expected })
+}
+
+test "a delay and a repeat apply only in the direction that's named" with scenarios {
+  input = "link A B\ndelay 50ms A B\nrepeat 100% A B\ntrace messages\nrun 60ms\nfail A B"
+  expected = """
+    [0.010s] delivered, sent at 0.000s: B tells A it reaches B (cost 0, seqno 0)
+    [0.010s] A reaches B via B (cost 1, seqno 0)
+    [0.060s] delivered, sent at 0.000s: A tells B it reaches A (cost 0, seqno 0)
+    [0.060s] B reaches A via A (cost 1, seqno 0)
+    [0.060s] delivered, sent at 0.000s: A tells B it reaches A (cost 0, seqno 0)
+    [0.060s] link A B fails
+    [0.060s] no loops in 5 events
+
+    """
+
+  with_tool(() => expect run_command("", input: input) == CommandResult { stdout: expected })
+}
+
+test "settling switches off every message fault" with scenarios {
+  fault = each("lose 100%", "repeat 100%", "delay 1s", "repeat 100% C A")
+  rest = "\ntrace messages\nsettle\nrun 10s"
+  with_tool(() => {
+    expect run_command("", input: triangle + fault + rest)
+      == run_command("", input: triangle + rest)
+  })
 }
 
 test "chaos says what it broke, and healing repairs it" with scenarios {

@@ -73,6 +73,13 @@ test "a route that leads over a failed link doesn't count as reaching" {
   expect check_pairs(simulator) fails :unreachable(1, 2)
 }
 
+test "a route that leads to a crashed router doesn't count as reaching" {
+  var simulator = Simulator.new(topology_of(3, [(0, 2, 1), (2, 1, 1), (0, 1, 5)]), seed: 0)
+  simulator.run_for(1s)
+  simulator.crash(2)
+  expect check_pairs(simulator) fails :unreachable(0, 1)
+}
+
 test "a network isn't settled while a router keeps asking, though no route changes" {
   var simulator = triangle()
   simulator.run_for(1s)

@@ -18,6 +18,19 @@ test "a tie goes to the current next hop" {
   expect entry.route?.next_hop == current
 }
 
+test "any other tie goes to the link that was declared first" {
+  var entry = Entry.without_route(none)
+  _ = entry.choose([offering(2, 1, 0, 4), offering(1, 2, 0, 3), offering(3, 1, 0, 4)], 0)
+  expect entry.route?.next_hop == 2
+}
+
+test "an unsafe offer isn't worth asking about if the route is as cheap" {
+  var entry = Entry.without_route(Advert { seqno: 0, cost: 3 })
+  neighbors = [offering(1, 1, 0, 4), offering(2, 3, 0, 2)]
+  _ = entry.choose(neighbors, 0)
+  expect entry.route?.next_hop == 2 and entry.need(neighbors, 0) is none
+}
+
 test "no route is better than an unsafe one, until a fresher number comes" {
   var entry = Entry.without_route(none)
   _ = entry.choose([offering(1, 1, 0, 0)], 0)
