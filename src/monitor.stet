@@ -67,7 +67,8 @@ pub fn Monitor.loop_through(self, start: RouterId, destination: RouterId) -> Loo
   var hops: List<RouterId> = [start], at = start
   for _ in 0..@routes.size {
     invariant hops.size >= 1 and hops[0] == start and hops[hops.size - 1] == at
-    invariant @forwards_along(hops, destination)
+
+    // If `start` is trapped, so is the walk, and it can't run out of next hops.
     invariant every routers: List<RouterId> {
       if routers.has(start) and @traps(routers, destination) { routers.has(at) }
     }

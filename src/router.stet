@@ -279,7 +279,6 @@ fn Router.requests(edit self, now: Duration) -> List<Packet> {
 
   var packets = List<Packet>()
   for destination, entry in @entries {
-    invariant notes_only_what_is_sent(old @asked, @asked, packets, now)
     invariant every done in 0..destination {
       done == @id
         or @entries[done].is_cheapest(@neighbors, done)

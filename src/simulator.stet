@@ -211,8 +211,6 @@ fn Simulator.check(edit self, id: RouterId) {
 
   @events_checked += 1
   for destination in 0..@size() {
-    invariant has_noted(old @monitor, @monitor, @network, id, destination)
-
     route = @route(id, destination)
     if not @monitor.note(id, destination, route) { continue }
     @show(:route_changed(id, destination, route))
