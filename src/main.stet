@@ -22,6 +22,8 @@ data Options {
 Options is cli.Cli { file as "FILE" }
 
 fn perform(edit simulator: Simulator, command: Command, edit chaos_rng: Rng) {
+  claim fails == (Simulator.check failed _ or reachability.settle failed _)
+
   match command {
     :set_link(a, b, is_up) => simulator.set_link(a, b, is_up)
     :crash(id) => simulator.crash(id)
