@@ -35,6 +35,8 @@
 - Between routes of equal cost, a router keeps its next hop, or else takes the link declared first.
 - `settle` waits for every delayed message, and then for 22 seconds with no change of route and no
   request. The time that it reports leaves out that lull, and its pairs count only running routers.
-  It gives up, with exit code 1, after 22 seconds for each router and 44 more.
+  It gives up, with exit code 1, after 22 seconds for each router and 44 more, or if a router still
+  has something to learn, drop or ask for after the lull.
+- For a given seed, `chaos` breaks the same things whatever the message faults are.
 - `chaos` may repair what the scenario broke earlier, and leaves down whatever is down at its end.
 - The count of events is of those that a router handled: timers, messages, crashes and restarts.

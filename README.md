@@ -61,22 +61,66 @@ They follow the idea of Babel (RFC 8966), and are in src/safety.stet, routes.ste
 
 ## How sure it is
 
-**Proved,** for any network, and any order of timers, crashes, restarts, and delivered, lost and
-repeated messages:
+### Proved
 
-- Following next hops never leads in a circle (`never_loops` in src/network.stet).
+These hold for any network, and any order of timers, crashes, restarts, and delivered, lost and
+repeated messages. They take it that routers don't lie, messages aren't corrupted and saved records
+aren't lost. They're about calls that return: that nothing panics or runs forever is only tested.
+
+**No loops** (src/network.stet)
+
+- Following next hops never leads in a circle.
 - A router only uses an advertisement that's safe, and one that was unsafe for it stays unsafe, even
   after a restart.
-- Each time a router sends its updates, it has a route as cheap as any that it's offered, or else
-  it's asking for a fresher number, or did in the last 2 seconds. That the request is answered is
-  only tested.
 
-These take it that routers don't lie and messages aren't corrupted.
+**Advertising and asking** (src/router.stet)
 
-**Checked in every run:** there's no loop after any event, by a monitor that knows nothing of the
-rules. After `settle`, connected routers reach each other, and none has a route to one that it's cut
-off from.
+- A router always has the cheapest safe route that it's offered.
+- When its timer fires, it drops the offers of neighbors that have been silent for 14 seconds, tells
+  every neighbor all its routes, and sets the timer for 4 seconds. A message that changes what it
+  advertises brings the timer to within 100 ms.
+- At that moment it has a route as cheap as any offer, safe or not. Or else, then or in the last 2
+  seconds, it has sent a request to a neighbor with the cheapest offer, for a number that would make
+  that offer safe.
+- A destination that gets a request raises its number to the one that's asked for, unless it's that
+  high already. A router that has the number sets its timer to within 100 ms. One whose route is
+  older passes the request to its next hop, unless it asked that hop for as much in the last 2
+  seconds. One with no route drops it.
 
-**Only tested:** that a network does settle, and on the cheapest paths, which is compared with
-Floyd-Warshall on random networks after random faults. So are the timers, the monitor itself, the
-simulation of links and message faults, repeatable runs, and reading and printing scenarios.
+Each of those is about one step of one router. That the steps add up to an answer is only tested.
+
+**The right routes, once it's settled** (src/at_rest.stet)
+
+A network is *at rest* if no update would be news, no router has an offer from across a failed link
+or from a crashed router, and none needs a fresher number. In any network at rest:
+
+- Connected routers have routes to each other, and no path is cheaper.
+- Following next hops delivers a packet, over working links, at the cost that the route says.
+- Nobody has a route to a router that it's cut off from.
+
+`settle` checks on every call that the network is at rest, so these hold whenever it succeeds. That
+a network does come to rest is only tested.
+
+**The simulator doesn't keep quiet** (src/monitor.stet, simulator.stet and main.stet)
+
+- After each event, the loop check has every router's present routes. It misses no loop among them,
+  to any destination, and makes none up. That proof doesn't rely on the routing rules.
+- A loop that it finds ends the run, with no further check, and with exit code 1. A `settle` that
+  fails gives 1 too, and otherwise a run gives 0.
+
+The compiler also checks that a run uses no real clock, and no randomness but the seed's.
+
+### Checked in every run
+
+There's no loop after any event. After `settle`, the network is at rest, and a separate search finds
+that connected routers reach each other, and that none has a route to one that it's cut off from.
+
+### Only tested
+
+- That a network settles in the time that it's given. Random networks are put through random faults,
+  and their routes compared with Floyd-Warshall's.
+- That the simulator fires timers and delivers messages when it should, fails the links that it's
+  told to, and loses, delays and repeats messages as it's told to.
+- That requests aren't repeated too often, and how ties are broken.
+- What `chaos` breaks, and that the same seed gives the same run and others don't.
+- Reading scenarios, and all that's printed.
