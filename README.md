@@ -66,6 +66,8 @@ They follow the idea of Babel (RFC 8966), and are in src/safety.stet, routes.ste
 These hold for any network, and any order of timers, crashes, restarts, and delivered, lost and
 repeated messages. They take it that routers don't lie, messages aren't corrupted and saved records
 aren't lost. They're about calls that return: that nothing panics or runs forever is only tested.
+"Safe" means what `is_safe` says, which the code uses too, but the absence of loops doesn't take
+that on trust.
 
 **No loops** (src/network.stet)
 
@@ -82,10 +84,10 @@ aren't lost. They're about calls that return: that nothing panics or runs foreve
 - At that moment it has a route as cheap as any offer, safe or not. Or else, then or in the last 2
   seconds, it has sent a request to a neighbor with the cheapest offer, for a number that would make
   that offer safe.
-- A destination that gets a request raises its number to the one that's asked for, unless it's that
-  high already. A router that has the number sets its timer to within 100 ms. One whose route is
-  older passes the request to its next hop, unless it asked that hop for as much in the last 2
-  seconds. One with no route drops it.
+- When a neighbor's request arrives, the destination raises its number to the one that's asked for,
+  unless it's that high already. A router that has the number sets its timer to within 100 ms. One
+  whose route is older passes the request to its next hop, unless it asked that hop for as much in
+  the last 2 seconds. One with no route needn't do anything.
 
 Each of those is about one step of one router. That the steps add up to an answer is only tested.
 

@@ -205,8 +205,9 @@ fn Simulator.show(self, happening: Happening) {
 
 // Runs after each event at a router. An event can't change any other router's routes.
 fn Simulator.check(edit self, id: RouterId) {
-  // It fails if this router's routes close a loop, whatever they are.
+  // It fails just when this router's routes close a loop, whatever they are.
   claim if succeeds and (old @monitor).has_no_loop() { @monitor.has_no_loop() }
+  claim if fails { last Monitor.loop_through returned some(_) }
   claim if succeeds { has_noted(old @monitor, @monitor, @network, id, @size()) }
 
   @events_checked += 1
