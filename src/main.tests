@@ -208,6 +208,16 @@ test "a delay and a repeat apply only in the direction that's named" with scenar
   with_tool(() => expect run_command("", input: input) == CommandResult { stdout: expected })
 }
 
+test "a request isn't repeated early because another neighbor was asked in between" with scenarios {
+  // D passes C's request on to E, asks B on its own account, and is then asked by B.
+  links = "link B D\nlink C D\nlink A E\nlink C E\nlink D E 5\n"
+  with_tool(() => {
+    trace = run_command("", input: links + "settle\nfail C E\ntrace messages\nrun 15s").stdout
+    expect trace.count("D asks B for seqno 1 of A") == 1
+    expect trace.count("D asks E for seqno 1 of A") == 1
+  })
+}
+
 test "settling switches off every message fault" with scenarios {
   fault = each("lose 100%", "repeat 100%", "delay 1s", "repeat 100% C A")
   rest = "\ntrace messages\nsettle\nrun 10s"
