@@ -123,6 +123,7 @@ pub fn Router.records(self) -> List<Advert?> { @entries.map(entry => entry.recor
 pub fn Router.receive(edit self, packet: Packet, now: Duration) -> List<Packet> {
   claim every reply in result { @stands_behind(reply) }
   claim notes_only_what_is_sent(old @asked, @asked, result, now)
+  claim repeats_nothing_early(old @asked, @asked, result, now)
   claim every from: RouterId, destination: RouterId, advert: Advert {
     if @has_heard(from, destination, advert) {
       (old self).has_heard(from, destination, advert)
@@ -166,6 +167,7 @@ pub fn Router.receive(edit self, packet: Packet, now: Duration) -> List<Packet> 
 pub fn Router.wake(edit self, now: Duration) -> List<Packet> {
   claim every packet in result { @stands_behind(packet) }
   claim notes_only_what_is_sent(old @asked, @asked, result, now)
+  claim repeats_nothing_early(old @asked, @asked, result, now)
   claim every from: RouterId, destination: RouterId, advert: Advert {
     if @has_heard(from, destination, advert) { (old self).has_heard(from, destination, advert) }
   }
@@ -251,6 +253,33 @@ spec fn notes_only_what_is_sent(
   }
 }
 
+// A request is sent only if that neighbor hasn't been asked for as much in the last 2 seconds. It's
+// noted, and nothing that was asked in those 2 seconds is forgotten.
+spec fn repeats_nothing_early(
+  before: Map<RouterId, Asked>,
+  after: Map<RouterId, Asked>,
+  packets: [Packet],
+  now: Duration,
+) -> Bool {
+  every packet in packets {
+    if packet.message is :request(request) {
+      asked_at(after, packet.to, request) == now
+        and not (asked_at(before, packet.to, request) is some(at) and now - at < 2s)
+    }
+  }
+    and every neighbor: RouterId, request: Request {
+      if asked_at(before, neighbor, request) is some(at) and at <= now and now - at < 2s {
+        asked_at(after, neighbor, request) is some(latest) and latest >= at
+      }
+    }
+}
+
+// When this neighbor was last asked for this number or a higher one, according to the notes.
+spec fn asked_at(asked: Map<RouterId, Asked>, neighbor: RouterId, request: Request) -> Duration? {
+  note = try asked.get(request.destination)
+  if note.neighbor == neighbor and note.seqno >= request.seqno { note.at } else { none }
+}
+
 spec fn Router.updates_neighbor(self, id: RouterId, packets: [Packet]) -> Bool {
   any packet in packets {
     packet.to == id
@@ -271,6 +300,7 @@ fn Router.updates(self) -> List<Packet> {
 fn Router.requests(edit self, now: Duration) -> List<Packet> {
   claim every packet in result { packet.from == @id and packet.message is :request(_) }
   claim notes_only_what_is_sent(old @asked, @asked, result, now)
+  claim repeats_nothing_early(old @asked, @asked, result, now)
   claim every destination, entry in @entries {
     destination == @id
       or entry.is_cheapest(@neighbors, destination)
