@@ -54,7 +54,8 @@ They follow the idea of Babel (RFC 8966), and are in src/safety.stet, routes.ste
   So records get strictly better along next hops, which can't happen in a circle.
 - **Asking.** If a router's cheapest offer is unsafe, and it has no route as cheap, it asks that
   neighbor for a fresher number. The request follows next hops until a router has such a number, or
-  the destination raises its own. It's repeated while it's needed, at most every 2 seconds.
+  the destination raises its own. It's repeated while it's needed, to any one neighbor at most every
+  2 seconds.
 - **Noticing failures.** A neighbor's offers are dropped after 14 to 18 seconds of silence.
 - **Crashing.** Only the records survive, including the router's own number. They're saved before
   anything that depends on them is sent, and the simulated disk never loses them.
@@ -88,6 +89,8 @@ that on trust.
   unless it's that high already. A router that has the number sets its timer to within 100 ms. One
   whose route is older passes the request to its next hop, unless it asked that hop for as much in
   the last 2 seconds. One with no route needn't do anything.
+- It sends a neighbor no request if it has asked that neighbor for as much in the last 2 seconds,
+  unless it has restarted since.
 
 Each of those is about one step of one router. That the steps add up to an answer is only tested.
 
@@ -123,6 +126,6 @@ that connected routers reach each other, and that none has a route to one that i
   and their routes compared with Floyd-Warshall's.
 - That the simulator fires timers and delivers messages when it should, fails the links that it's
   told to, and loses, delays and repeats messages as it's told to.
-- That requests aren't repeated too often, and how ties are broken.
+- How ties are broken.
 - What `chaos` breaks, and that the same seed gives the same run and others don't.
 - Reading scenarios, and all that's printed.

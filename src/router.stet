@@ -38,14 +38,17 @@ pub spec fn Packet.asks(self, neighbor: RouterId, destination: RouterId, seqno: 
     and request.seqno == seqno
 }
 
-type Asked { neighbor: RouterId, seqno: Seqno, at: Duration }
+// A note of the latest request that was sent, by neighbor and destination.
+type Asked = Map<(RouterId, RouterId), Note>
+
+type Note { seqno: Seqno, at: Duration }
 
 pub type Router {
   pub readonly id: RouterId,
   pub readonly neighbors: List<Neighbor>,
   pub readonly entries: List<Entry>,  // By destination. The router's own has its number, at cost 0.
   pub readonly wake_at: Duration,
-  asked: Map<RouterId, Asked> = Map(),  // The latest request that was sent, by destination.
+  asked: Asked = Map(),
 }
   claim @id < @entries.size and @entries[@id].route is none
   claim @entries[@id].record is some(own) and own.cost == 0
@@ -215,40 +218,39 @@ spec fn Router.has_dealt_with(self, request: Request, now: Duration) -> Bool {
   if @advertises(request.destination) is some(advert) and advert.seqno >= request.seqno {
     @wake_at <= now + 100ms
   } else if @entries.get(request.destination)?.route is some(route) {
-    @asked.get(request.destination) is some(last)
-      and last.neighbor == route.next_hop
-      and last.seqno >= request.seqno
-      and now - last.at < 2s
+    asked_at(@asked, route.next_hop, request) is some(at) and now - at < 2s
   } else {
     request.destination != @id
   }
 }
 
-// The latest request for this destination is under 2 seconds old, and is still the one to make.
+// A request for this destination is under 2 seconds old, and is still the one to make.
 spec fn has_just_asked(
-  asked: Map<RouterId, Asked>,
+  asked: Asked,
   entry: Entry,
   neighbors: [Neighbor],
   destination: RouterId,
   now: Duration,
 ) -> Bool {
-  asked.get(destination) is some(last)
-    and now - last.at < 2s
-    and entry.is_worth_asking(neighbors, destination, last.neighbor, last.seqno)
+  any neighbor: RouterId {
+    asked.get((neighbor, destination)) is some(last)
+      and now - last.at < 2s
+      and entry.is_worth_asking(neighbors, destination, neighbor, last.seqno)
+  }
 }
 
 // Each note that's new has the present time, and its request is among the packets. A router starts
 // with no notes, so every note is of a request that was sent when the note says.
 spec fn notes_only_what_is_sent(
-  before: Map<RouterId, Asked>,
-  after: Map<RouterId, Asked>,
+  before: Asked,
+  after: Asked,
   packets: [Packet],
   now: Duration,
 ) -> Bool {
-  every destination: RouterId {
-    if after.get(destination) is some(note) and before.get(destination) != note {
-      note.at == now
-        and any packet in packets { packet.asks(note.neighbor, destination, note.seqno) }
+  every neighbor: RouterId, destination: RouterId {
+    key = (neighbor, destination)
+    if after.get(key) is some(note) and before.get(key) != note {
+      note.at == now and any packet in packets { packet.asks(neighbor, destination, note.seqno) }
     }
   }
 }
@@ -256,14 +258,15 @@ spec fn notes_only_what_is_sent(
 // A request is sent only if that neighbor hasn't been asked for as much in the last 2 seconds. It's
 // noted, and nothing that was asked in those 2 seconds is forgotten.
 spec fn repeats_nothing_early(
-  before: Map<RouterId, Asked>,
-  after: Map<RouterId, Asked>,
+  before: Asked,
+  after: Asked,
   packets: [Packet],
   now: Duration,
 ) -> Bool {
-  every packet in packets {
+  every index, packet in packets {
     if packet.message is :request(request) {
-      asked_at(after, packet.to, request) == now
+      not packets[..index].has(packet)
+        and asked_at(after, packet.to, request) == now
         and not (asked_at(before, packet.to, request) is some(at) and now - at < 2s)
     }
   }
@@ -275,9 +278,9 @@ spec fn repeats_nothing_early(
 }
 
 // When this neighbor was last asked for this number or a higher one, according to the notes.
-spec fn asked_at(asked: Map<RouterId, Asked>, neighbor: RouterId, request: Request) -> Duration? {
-  note = try asked.get(request.destination)
-  if note.neighbor == neighbor and note.seqno >= request.seqno { note.at } else { none }
+spec fn asked_at(asked: Asked, neighbor: RouterId, request: Request) -> Duration? {
+  note = try asked.get((neighbor, request.destination))
+  if note.seqno >= request.seqno { note.at } else { none }
 }
 
 spec fn Router.updates_neighbor(self, id: RouterId, packets: [Packet]) -> Bool {
@@ -313,6 +316,15 @@ fn Router.requests(edit self, now: Duration) -> List<Packet> {
       done == @id
         or @entries[done].is_cheapest(@neighbors, done)
         or has_just_asked(@asked, @entries[done], @neighbors, done, now)
+    }
+
+    invariant repeats_nothing_early(old @asked, @asked, packets, now)
+    invariant every packet in packets {
+      packet.message is :request(sent) and sent.destination < destination
+    }
+
+    invariant every neighbor: RouterId, later: RouterId {
+      later < destination or @asked.get((neighbor, later)) == (old @asked).get((neighbor, later))
     }
 
     if destination == @id { continue }
@@ -361,18 +373,13 @@ fn Router.answer(edit self, request: Request, now: Duration) -> List<Packet> {
 fn Router.wake_soon(edit self, now: Duration) { @wake_at = min(@wake_at, now + trigger_delay) }
 
 // Notes that a request is being sent, or returns false if it's too soon to ask that neighbor again.
-fn try_asking(
-  edit asked: Map<RouterId, Asked>,
-  neighbor: RouterId,
-  request: Request,
-  now: Duration,
-) -> Bool {
-  if asked.get(request.destination) is some(last) {
-    is_same = last.neighbor == neighbor and last.seqno >= request.seqno
-    if is_same and now - last.at < retry_interval { return false }
+fn try_asking(edit asked: Asked, neighbor: RouterId, request: Request, now: Duration) -> Bool {
+  key = (neighbor, request.destination)
+  if asked.get(key) is some(last) and last.seqno >= request.seqno {
+    if now - last.at < retry_interval { return false }
   }
 
-  asked[request.destination] = Asked { neighbor, seqno: request.seqno, at: now }
+  asked[key] = Note { seqno: request.seqno, at: now }
   true
 }
 
