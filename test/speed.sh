@@ -1,0 +1,26 @@
+#!/bin/sh
+# An event should cost about the same for each router in the network, however many links a router
+# has. Each network is compared with a ring, in processor time, so a slow or busy machine passes too.
+set -eu
+
+# Takes the number of routers, and reads their links. Prints the nanoseconds that an event takes for
+# each router.
+pace() {
+  { cat; printf '%s\n' settle 'crash 1' settle heal settle; } > scenario
+  ("$PROGRAM" scenario > out && times > used) || exit 1
+  events=$(sed -n 's/.*no loops in \(.*\) events/\1/p' out | tr -d ,)
+  awk -F '[ms]' -v work=$((events * $1)) 'NR == 2 { print int(($1 * 60 + $2) * 1e9 / work) }' used
+}
+
+ring=$(awk 'BEGIN { for (id = 0; id < 150; id++) print "link", id, (id + 1) % 150 }' | pace 150)
+
+# Takes a name and the number of routers, and reads their links.
+keeps_pace() {
+  taken=$(pace "$2")
+  echo "$1: $taken ns, against $ring ns for a ring"
+  test "$taken" -le $((10 * ring))
+}
+
+awk 'BEGIN {
+  for (a = 0; a < 100; a++) for (b = 0; b < a; b++) print "link", a, b, 1 + (a * 37 + b * 11) % 100
+}' | keeps_pace '100 routers that are all linked' 100
