@@ -19,7 +19,7 @@ With no file, it reads the scenario from standard input:
 
 It exits with 0 if all is well, 1 if it finds a loop or the network doesn't recover, and 2 for bad
 input. The same scenario and seed always give the same run. The work grows faster than the square of
-the number of routers: a hundred take a second or two, and a thousand can take minutes.
+the number of routers: a hundred take seconds, and a thousand can take minutes.
 
 ## Scenarios
 

@@ -200,7 +200,7 @@ pub fn Router.wake(edit self, now: Duration) -> List<Packet> {
     if now - neighbor.heard_at >= hold_time { neighbor.adverts.clear() }
   }
 
-  _ = choose_routes(edit @entries, @neighbors, @id)
+  _ = choose_routes(edit @entries, @neighbors, @id, sender: none)
   @wake_at = now + update_interval
   updates = @updates()
   updates + @requests(now)
@@ -347,7 +347,7 @@ pub fn Router.advert(self, destination: RouterId) -> Advert? {
 fn Router.accept_update(edit self, sender: Size, adverts: [Advert?], now: Duration) {
   @neighbors[sender].heard_at = now
   @neighbors[sender].adverts = copy adverts
-  if choose_routes(edit @entries, @neighbors, @id) { @wake_soon(now) }
+  if choose_routes(edit @entries, @neighbors, @id, sender) { @wake_soon(now) }
 }
 
 // A request travels along next hops until it reaches a router whose number is fresh enough, or the
@@ -383,8 +383,23 @@ fn try_asking(edit asked: Asked, neighbor: RouterId, request: Request, now: Dura
   true
 }
 
-// Returns true if the router has something new to advertise.
-fn choose_routes(edit entries: List<Entry>, neighbors: [Neighbor], own_id: RouterId) -> Bool {
+// Returns true if the router has something new to advertise. If only one neighbor's offers have
+// changed, pass its position as `sender`, so that the others' aren't all compared again.
+fn choose_routes(
+  edit entries: List<Entry>,
+  neighbors: [Neighbor],
+  own_id: RouterId,
+  sender: Size?,
+) -> Bool {
+  proved require if sender is some(at) {
+    at < neighbors.size and every destination, entry in entries {
+      destination == own_id
+        or entry.is_affected_by(neighbors[at], destination)
+        or (entry.follows(neighbors, destination)
+          and entry.is_cheapest_safe(neighbors, destination))
+    }
+  }
+
   claim entries.size == old entries.size
   claim every destination, entry in entries {
     if destination == own_id {
@@ -402,7 +417,9 @@ fn choose_routes(edit entries: List<Entry>, neighbors: [Neighbor], own_id: Route
 
   var has_news = false
   for destination, edit entry in entries {
-    if destination != own_id and entry.choose(neighbors, destination) { has_news = true }
+    if destination == own_id { continue }
+    if sender is some(at) and not entry.is_affected_by(neighbors[at], destination) { continue }
+    if entry.choose(neighbors, destination) { has_news = true }
   }
 
   has_news

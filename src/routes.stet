@@ -105,6 +105,15 @@ pub fn Entry.choose(edit self, neighbors: [Neighbor], destination: RouterId) -> 
   @route?.advert != advertised
 }
 
+// A neighbor's update only matters if it's the next hop's, or has a safe offer that's cheaper.
+pub fn Entry.is_affected_by(self, sender: Neighbor, destination: RouterId) -> Bool {
+  if @route?.next_hop == sender.id { return true }
+  offer = sender.offer(destination) else return false
+  if not is_safe(offer, @record) { return false }
+  route = @route else return true
+  offer.cost < route.advert.cost - sender.link_cost
+}
+
 // A neighbor's offer that would be worth taking, if it had this number.
 pub data Need { neighbor: RouterId, seqno: Seqno }
 
