@@ -192,6 +192,18 @@ test "a trace shows failures, routes and messages, as it's asked to" with scenar
   with_tool(() => expect run_command("", input: input) == CommandResult { stdout: expected })
 }
 
+test "a command that changes nothing is neither traced nor counted" with scenarios {
+  input = "link A B\ntrace routes\nrestore A B\nfail A B\nfail B A\ncrash A\ncrash A"
+  expected = """
+    [0.000s] link A B fails
+    [0.000s] A crashes
+    [0.000s] no loops in 1 event
+
+    """
+
+  with_tool(() => expect run_command("", input: input) == CommandResult { stdout: expected })
+}
+
 test "a delay and a repeat apply only in the direction that's named" with scenarios {
   input = "link A B\ndelay 50ms A B\nrepeat 100% A B\ntrace messages\nrun 60ms\nfail A B"
   expected = """
