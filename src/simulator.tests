@@ -48,6 +48,46 @@ test "routes to a crashed router go away, and come back when it restarts" {
   expect simulator.next_hop(2, 0) == 1 and simulator.next_hop(0, 2) == 1
 }
 
+type Corner = Int where 0 <= it <= 2
+
+// A link is named by one of its ends, and goes to the next corner or the one before.
+type Upheaval = crash(Corner) | restart(Corner) | set_link(Corner, is_next: Bool, is_up: Bool)
+
+test "the trace and the count of events have each real change, and no other" (steps: [Upheaval]) {
+  var simulator = Simulator.new(topology_of(3, [(0, 1, 1), (1, 2, 1), (0, 2, 1)]), seed: 0)
+  simulator.detail = :routes
+  var is_running = [true; 3], is_link_up = [true; 3], changes = List<Happening>()
+  for step in steps {
+    match step {
+      :crash(id) => {
+        simulator.crash(id)
+        if is_running[id] { changes.push(:crashed(id)) }
+        is_running[id] = false
+      }
+      :restart(id) => {
+        simulator.restart(id)
+        if is_running[id] { changes.push(:crashed(id)) }
+        changes.push(:restarted(id))
+        is_running[id] = true
+      }
+      :set_link(a, is_next, is_up) => {
+        b = RouterId((a + if is_next { 1 } else { 2 }) % 3)
+        simulator.set_link(a, b, is_up)
+        opposite = 3 - a - b
+        if is_link_up[opposite] != is_up { changes.push(:link_changed(a, b, is_up)) }
+        is_link_up[opposite] = is_up
+      }
+    }
+
+    expect Observer.note.calls.map(call => call.args.happening) == changes
+    expect simulator.events_checked == changes.count(change => change is not :link_changed(_, _, _))
+    for id in 0..3 {
+      expect simulator.is_running(id) == is_running[id]
+      expect simulator.is_link_up((id + 1) % 3, (id + 2) % 3) == is_link_up[id]
+    }
+  }
+}
+
 test "a packet is lost if its link is down when it leaves, or when it arrives" {
   is_up_at_first = each(true, false)
   var simulator = Simulator.new(topology_of(2, [(0, 1, 1)]), seed: 0)
