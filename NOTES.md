@@ -31,7 +31,7 @@
 - A message is lost if its link is down when it leaves or arrives, or its receiver is down when it
   arrives. So a delayed one can outlive an outage or a restart.
 - `restart` crashes a running router first. Failing a failed link, restoring a working one and
-  crashing a crashed router change nothing.
+  crashing a crashed router change nothing, and aren't traced or counted.
 - Between routes of equal cost, a router keeps its next hop, or else takes the link declared first.
 - `settle` waits for every delayed message, and then for 22 seconds with no change of route and no
   request. The time that it reports leaves out that lull, and its pairs count only running routers.

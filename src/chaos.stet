@@ -45,10 +45,7 @@ pub fn run(edit simulator: Simulator, duration: Duration, edit rng: Rng) -> Dama
 
 // Restores every failed link, and restarts every router that's down.
 pub fn heal(edit simulator: Simulator) {
-  for (a, b) in simulator.topology.linked_pairs() {
-    if not simulator.is_link_up(a, b) { simulator.set_link(a, b, is_up: true) }
-  }
-
+  for (a, b) in simulator.topology.linked_pairs() { simulator.set_link(a, b, is_up: true) }
   for id in 0..simulator.size() {
     if not simulator.is_running(id) { simulator.restart(id) }
   }

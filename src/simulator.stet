@@ -82,6 +82,7 @@ pub spec fn Simulator.has_right_routes(self) -> Bool { @network.has_right_routes
 
 // The routers at its ends aren't told.
 pub fn Simulator.set_link(edit self, a: RouterId, b: RouterId, is_up: Bool) {
+  if @is_link_up(a, b) == is_up { return }
   @show(:link_changed(a, b, is_up))
   for direction in [(a, b), (b, a)] {
     if is_up { _ = @failed.swap_remove(direction) } else { @failed.add(direction) }
@@ -103,6 +104,7 @@ pub fn Simulator.clear_faults(edit self) {
 
 // The packets that it has already sent are still delivered.
 pub fn Simulator.crash(edit self, id: RouterId) {
+  if not @is_running(id) { return }
   @show(:crashed(id))
   @network.crash(id)
   @check(id)
@@ -110,7 +112,7 @@ pub fn Simulator.crash(edit self, id: RouterId) {
 
 // A router that's running is crashed first.
 pub fn Simulator.restart(edit self, id: RouterId) {
-  if @is_running(id) { @crash(id) }
+  @crash(id)
   @show(:restarted(id))
   @boot(id)
   @check(id)
