@@ -48,6 +48,10 @@ test complaint {
   "explode"             => "3: there's no command called explode"
 }
 
+test "three dots in a range aren't read as two and a decimal point" {
+  expect complaint("delay 0s...8s") == "3: expected a range such as 0s..8s, but found 0s...8s"
+}
+
 test "a scenario can't run the clock to its end" {
   expect complaint("run 299999999h\nchaos 1h") == "accepted"
   last = each("run 1ms", "chaos 1ms", "delay 0s..1ms A B", "run 320255973h")
