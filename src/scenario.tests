@@ -52,6 +52,19 @@ test "three dots in a range aren't read as two and a decimal point" {
   expect complaint("delay 0s...8s") == "3: expected a range such as 0s..8s, but found 0s...8s"
 }
 
+test "a range has the two times that are written, or else it's refused" {
+  times = [("0s", 0s), ("250ms", 250ms), ("1.5s", 1.5s), ("8s", 8s), ("1m", 1m), ("1h30m", 90m)]
+  (first, shortest) = times[each(0..times.size)]
+  (second, longest) = times[each(0..times.size)]
+  between = each(".", "..", "...", "....", "-", ",", " .. ")
+  line = "delay {first}{between}{second}"
+  if between == ".." and shortest <= longest {
+    expect command(line) == :set_fault(:delay(Delay { shortest, longest }), none)
+  } else {
+    expect complaint(line) != "accepted"
+  }
+}
+
 test "a scenario can't run the clock to its end" {
   expect complaint("run 299999999h\nchaos 1h") == "accepted"
   last = each("run 1ms", "chaos 1ms", "delay 0s..1ms A B", "run 320255973h")
