@@ -26,6 +26,8 @@
 - A router's name is any word with no `#` or control characters, and case matters.
 - The times in `run`, `chaos` and `delay` can add up to at most 300,000,000 hours.
 - A healthy link carries a message in 10 ms, and `delay` adds to that.
+- A range has exactly two dots. So that a slip isn't read as a fraction, write `0s..0.8s`, and not
+  `0s...8s`.
 - `lose`, `repeat` and `delay` each replace their earlier setting, and apply to messages that are
   sent afterward. Percentages are whole numbers. Each copy of a repeated message has its own delay.
 - A message is lost if its link is down when it leaves or arrives, or its receiver is down when it

@@ -158,10 +158,24 @@ fn parse_percent(word: Str) -> Percent {
 }
 
 fn parse_delay(word: Str) -> Delay {
+  if has_stray_dot(word) {
+    fail mistake("expected a range such as 0s..8s, but found {word}")
+  }
+
   (first, second) = word.cut_text("..")
   (shortest, longest) = (parse_time(first), parse_time(second else first))
   if shortest > longest { fail mistake("the shorter time comes first in {word}") }
   Delay { shortest, longest }
+}
+
+// A dot too many or too few would be read as a decimal point, as in 0s...8s or 0s.500ms.
+fn has_stray_dot(range: Str) -> Bool {
+  times = range.replace("..", " ")
+  for at in 1..times.size {
+    if times[at] == '.' and not times[at - 1].is_digit() { return true }
+  }
+
+  false
 }
 
 fn parse_time(word: Str) -> Duration {
