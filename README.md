@@ -75,10 +75,12 @@ that on trust.
 - Following next hops never leads in a circle.
 - A router only uses an advertisement that's safe, and one that was unsafe for it stays unsafe, even
   after a restart.
+- A router that crashes is down, and when it restarts it has no routes.
 
 **Advertising and asking** (src/router.stet)
 
-- A router always has the cheapest safe route that it's offered.
+- A router always has the cheapest safe route that it's offered. A neighbor's update replaces that
+  neighbor's offers, and no other message changes them or ends its silence.
 - When its timer fires, it drops the offers of neighbors that have been silent for 14 seconds, tells
   every neighbor all its routes, and sets the timer for 4 seconds. A message that changes what it
   advertises brings the timer to within 100 ms.
@@ -124,8 +126,9 @@ that connected routers reach each other, and that none has a route to one that i
 
 - That a network settles in the time that it's given. Random networks are put through random faults,
   and their routes compared with Floyd-Warshall's.
-- That the simulator fires timers and delivers messages when it should, fails the links that it's
-  told to, and loses, delays and repeats messages as it's told to.
+- That the simulator fires timers and delivers messages when it should, and that it carries out each
+  command: failing links, crashing and restarting routers, and losing, delaying and repeating
+  messages.
 - How ties are broken.
 - What `chaos` breaks, and that the same seed gives the same run and others don't.
 - Reading scenarios, and all that's printed.

@@ -138,6 +138,7 @@ pub fn Network.packet(self, id: PacketId) -> read Packet {
 // of a step is like one just before or just after it, with some packets lost.
 pub fn Network.crash(edit self, id: RouterId) {
   claim changes_only(id, old @nodes, @nodes)
+  claim not @is_up(id)
 
   if @nodes[id] is :running(router) { @nodes[id] = :crashed(router.records()) }
 }
@@ -145,6 +146,8 @@ pub fn Network.crash(edit self, id: RouterId) {
 // Starts a router if it's down.
 pub fn Network.boot(edit self, id: RouterId, now: Duration) {
   claim changes_only(id, old @nodes, @nodes)
+  claim @is_up(id)
+  claim (old self).is_up(id) or every destination: RouterId { @route(id, destination) is none }
 
   if @nodes[id] is :crashed(records) {
     @nodes[id] = :running(Router.boot(id, @links[id], records, now))

@@ -141,6 +141,11 @@ pub fn Router.receive(edit self, packet: Packet, now: Duration) -> List<Packet> 
     }
   }
 
+  // Nothing else changes a neighbor's offers, or when it was last heard.
+  claim @neighbors.size == old @neighbors.size and every at, before in old @neighbors {
+    @neighbors[at] == before or (before.id == packet.from and packet.message is :update(_))
+  }
+
   // No packet puts the next update off, and news brings it forward.
   claim @wake_at <= old @wake_at
   claim every destination: RouterId {
