@@ -3,9 +3,24 @@
 ## Open questions
 - SPEC.md doesn't say whether a router is told that a link or a neighbor has failed. Here it isn't,
   as on a radio: it only notices the silence. Until then its next hop leads nowhere, which loses
-  packets but isn't a loop.
+  packets for up to 18 seconds but isn't a loop. The alternative is to tell both ends at once.
 - SPEC.md doesn't say what "settles" means while messages keep getting lost. Here a network can only
   be asked to settle with its message faults switched off. Failed links and crashed routers stay so.
+  Under steady loss routes come and go: in examples/chaos.mesh's network, with nothing failed, A had
+  no path to D at 1 of 2,000 moments with `lose 20%`, and at about 80 with `lose 50%`.
+- Should routers cope with a link that works only one way, as after `lose 100% A B`? Here A still
+  hears B, so it routes through B, and asks only B for fresher numbers if B's offer is cheapest. So
+  A can stay without a route for as long as the fault lasts, though a dearer path works both ways.
+  `settle` hides that by ending the fault. The alternative is Babel's: use a neighbor only once it
+  says that it hears you.
+- Should `path` take `lose` into account? Here `lose` is only for routing messages, so `path A B`
+  says "delivered" even after `lose 100% A B`. It could instead name the lossy links on the way.
+- Should a scenario that's too big be refused? Here none is. Memory grows with the square of the
+  number of routers, and is 1 GB for 3,000 before anything is sent. Every timer is simulated, so a
+  year of `run` or `delay` takes seconds for two routers, and the longest allowed would take a day.
+- Should a name be allowed characters that can't be seen? Here only ASCII spaces separate words. So
+  if `link A B 5` is pasted with a no-break space before the 5, it declares a router called "B 5",
+  with no warning. The alternative is to refuse such names.
 
 ## Rules that must always hold
 1. Following next hops never leads in a circle, not even for an instant, whatever fails and however

@@ -1,6 +1,6 @@
 #!/bin/sh
 # An event should cost about the same for each router in the network, however many links a router
-# has. Each network is compared with a ring, in processor time, so a slow or busy machine passes too.
+# has. Each network is compared with a ring, in processor time, so a slow machine passes too.
 set -eu
 
 # Takes the number of routers, and reads their links. Prints the nanoseconds that an event takes for
