@@ -84,7 +84,7 @@ that on trust.
 - When its timer fires, it drops the offers of neighbors that have been silent for 14 seconds, tells
   every neighbor all its routes, and sets the timer for 4 seconds. A message that changes what it
   advertises brings the timer to within 100 ms.
-- At that moment it has a route as cheap as any offer, safe or not. Or else, then or in the last 2
+- After its timer fires, it has a route as cheap as any offer, safe or not. Or else, in the last 2
   seconds, it has sent a request to a neighbor with the cheapest offer, for a number that would make
   that offer safe.
 - When a neighbor's request arrives, the destination raises its number to the one that's asked for,
