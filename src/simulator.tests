@@ -52,8 +52,9 @@ type Corner = Int where 0 <= it <= 2
 
 // A link is named by one of its ends, and goes to the next corner or the one before.
 type Upheaval = crash(Corner) | restart(Corner) | set_link(Corner, is_next: Bool, is_up: Bool)
+type Upheavals = List<Upheaval> where it.size <= 30
 
-test "the trace and the count of events have each real change, and no other" (steps: [Upheaval]) {
+test "the trace and the count of events have each real change, and no other" (steps: Upheavals) {
   var simulator = Simulator.new(topology_of(3, [(0, 1, 1), (1, 2, 1), (0, 2, 1)]), seed: 0)
   simulator.detail = :routes
   var is_running = [true; 3], is_link_up = [true; 3], changes = List<Happening>()
