@@ -54,6 +54,27 @@ test "a crashed router is cut off, and comes back with no routes" with scenarios
   })
 }
 
+test "a router beside a one-way link takes a dearer path that works both ways" with scenarios {
+  links = "link A D\nlink A B\nlink B D\nlink A C 5\nlink C D 5\n"
+  commands = "settle\nlose 100% A B\nfail A D\nrun 10m\npath A D\npath D A\nroutes A\n"
+  expected = """
+    [22.230s] settled in 0.230s: 6 pairs connected and reachable, 0 cut off
+    [622.230s] A -> C -> D: delivered
+    [622.230s] D -> C -> A: delivered
+    [622.230s] routes
+    router  to  via  cost  seqno
+    A       D   C      10      1
+    A       B   C      11      1
+    A       C   C       5      0
+    [622.230s] no loops in 1,804 events
+
+    """
+
+  with_tool(() => {
+    expect run_command("", input: links + commands) == CommandResult { stdout: expected }
+  })
+}
+
 test "the seed decides the run" with scenarios {
   input = triangle + "lose 50%\nrepeat 50% A B\ndelay 0s..5s\nrun 2m\nroutes\nsettle\n"
   with_tool(() => {
