@@ -2,7 +2,7 @@ import random { Rng }
 import ./faults { Delay }
 import ./fixtures { topology_of }
 import ./safety { LinkCost }
-import ./simulator { fail_one_way }
+import ./simulator { fail_one_way, would_be_at_rest }
 
 fn line_of_three() -> Simulator {
   Simulator.new(topology_of(3, [(0, 1, 1), (1, 2, 1)]), seed: 0)
@@ -143,6 +143,15 @@ fn random_wires(size: Size, edit rng: Rng) -> List<Wire> {
   wires
 }
 
+fn expect_cheapest_paths(simulator: Simulator, wires: [Wire], is_running: [Bool]) {
+  costs = cheapest_costs(wires, is_running)
+  for from in 0..is_running.size {
+    for to in 0..is_running.size {
+      expect simulator.route(from, to)?.advert.cost == costs.get((from, to))
+    }
+  }
+}
+
 test "after any trouble, a network settles on the cheapest paths" (seed: u32) {
   var rng = random.new(seed)
   size = 2 + rng.below(6)
@@ -178,11 +187,37 @@ test "after any trouble, a network settles on the cheapest paths" (seed: u32) {
     }
 
     _ = settle(edit simulator)
-    costs = cheapest_costs(wires, is_running)
-    for from in 0..size {
-      for to in 0..size {
-        expect simulator.route(from, to)?.advert.cost == costs.get((from, to))
+    expect_cheapest_paths(simulator, wires, is_running)
+  }
+}
+
+test "with no settling, routes end up as the cheapest over links that work both ways" (seed: u32) {
+  var rng = random.new(seed)
+  size = 2 + rng.below(6)
+  var wires = random_wires(size, edit rng), is_running = List.filled(size, true)
+  var simulator =
+    Simulator.new(topology_of(size, wires.map(wire => (wire.a, wire.b, wire.cost))), seed)
+  for _ in 0..3 {
+    var unusable: Set<(RouterId, RouterId)> = Set()
+    for edit wire in wires {
+      (loses_out, loses_back, has_failed) = (rng.chance(0.2), rng.chance(0.2), rng.chance(0.1))
+      simulator.set_fault(:lose(if loses_out { 100 } else { 0 }), wire.a, wire.b)
+      simulator.set_fault(:lose(if loses_back { 100 } else { 0 }), wire.b, wire.a)
+      simulator.set_link(wire.a, wire.b, not has_failed)
+      wire.is_up = not (loses_out or loses_back or has_failed)
+      if not wire.is_up { unusable.extend([(wire.a, wire.b), (wire.b, wire.a)]) }
+
+      if rng.chance(0.2) {
+        id = rng.below(size)
+        is_running[id] = rng.chance(0.7)
+        if is_running[id] { simulator.restart(id) } else { simulator.crash(id) }
       }
+
+      simulator.run_for([0s, 0s, 50ms, 1s, 15s][rng.below(5)])
     }
+
+    simulator.run_for(1m)
+    expect_cheapest_paths(simulator, wires, is_running)
+    expect would_be_at_rest(simulator, unusable)
   }
 }

@@ -110,6 +110,11 @@ pub fn fail_one_way(edit simulator: Simulator, from: RouterId, to: RouterId) {
   simulator.failed.add((from, to))
 }
 
+// If so, it's proved that next hops follow the cheapest paths that avoid these links.
+pub fn would_be_at_rest(simulator: Simulator, failed: FailedLinks) -> Bool {
+  simulator.network.is_at_rest(failed)
+}
+
 test "the run stops at the very event that closes a loop, whichever routers it's among" {
   (destination, middle, end) =
     each((0, 1, 2), (0, 2, 1), (1, 0, 2), (1, 2, 0), (2, 0, 1), (2, 1, 0))
