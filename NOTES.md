@@ -8,11 +8,6 @@
   be asked to settle with its message faults switched off. Failed links and crashed routers stay so.
   Under steady loss routes come and go: in examples/chaos.mesh's network, with nothing failed, A had
   no path to D at 1 of 2,000 moments with `lose 20%`, and at about 80 with `lose 50%`.
-- Should routers cope with a link that works only one way, as after `lose 100% A B`? Here A still
-  hears B, so it routes through B, and asks only B for fresher numbers if B's offer is cheapest. So
-  A can stay without a route for as long as the fault lasts, though a dearer path works both ways.
-  `settle` hides that by ending the fault. The alternative is Babel's: use a neighbor only once it
-  says that it hears you.
 - Should `path` take `lose` into account? Here `lose` is only for routing messages, so `path A B`
   says "delivered" even after `lose 100% A B`. It could instead name the lossy links on the way.
 - Should a scenario that's too big be refused? Here none is. Memory grows with the square of the
@@ -32,6 +27,9 @@
    a route to a router that it's cut off from.
 6. The simulator never keeps quiet about a loop: it checks after every event, and stops at the first.
 7. The same scenario and seed always give the same run.
+8. A router that has stopped hearing a neighbor, or hasn't yet heard it, offers it nothing.
+9. While some directions lose everything, and there are no other message faults, routers end up with
+   the cheapest paths over the links that work both ways, and no other routes, without `settle`.
 
 ## Other rules that a user would notice
 - The whole scenario is read first, so a mistake on any line means that nothing runs.
@@ -49,6 +47,7 @@
   arrives. So a delayed one can outlive an outage or a restart.
 - `restart` crashes a running router first. Failing a failed link, restoring a working one and
   crashing a crashed router change nothing, and aren't traced or counted.
+- A router that has just started hears nobody, so its first updates withdraw all that it offered.
 - Between routes of equal cost, a router keeps its next hop, or else takes the link declared first.
 - `settle` waits for every delayed message, and then for 22 seconds with no change of route and no
   request. The time that it reports leaves out that lull, and its pairs count only running routers.

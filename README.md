@@ -11,11 +11,11 @@ every event.
 With no file, it reads the scenario from standard input:
 
     $ printf '%s\n' 'link A B' 'link B C' 'link A C 5' settle 'fail A B' 'path C A' settle 'path B A' | ./mesh
-    [22.120s] settled in 0.120s: 3 pairs connected and reachable, 0 cut off
-    [22.120s] C -> B: lost, the link from B to A is down
-    [58.460s] settled in 14.340s: 3 pairs connected and reachable, 0 cut off
-    [58.460s] B -> C -> A: delivered
-    [58.460s] no loops in 148 events
+    [22.230s] settled in 0.230s: 3 pairs connected and reachable, 0 cut off
+    [22.230s] C -> B: lost, the link from B to A is down
+    [58.570s] settled in 14.340s: 3 pairs connected and reachable, 0 cut off
+    [58.570s] B -> C -> A: delivered
+    [58.570s] no loops in 157 events
 
 It exits with 0 if all is well, 1 if it finds a loop or the network doesn't recover, and 2 for bad
 input. The same scenario and seed always give the same run. The work grows faster than the square of
@@ -46,8 +46,13 @@ like `250ms`, `30s` or `1h30m`, and only `run`, `chaos` and `settle` move the cl
 
 They follow the idea of Babel (RFC 8966), and are in src/safety.stet, routes.stet and router.stet.
 
-- **Advertising.** A router tells its neighbors its cost to each destination, with that
-  destination's sequence number. It does so every 4 seconds, and within 100 ms of any change.
+- **Advertising.** A router tells the neighbors that it hears its cost to each destination, with
+  that destination's sequence number. It does so every 4 seconds, and within 100 ms of any change,
+  or of starting to hear a neighbor.
+- **Hearing.** A router hears a neighbor from when any update of that neighbor's arrives, until it
+  drops that neighbor as silent, or crashes. Requests don't count. The other neighbors get every
+  update too, but theirs offers nothing, and is traced as "A tells B it doesn't hear B". So neither
+  end goes on using a link that works only one way.
 - **Accepting.** For each destination, a router keeps a *record*: the best route that it has ever
   had. A higher number is better, and with the same number a lower cost is. An advertisement is
   *safe* only if it's strictly better than the record, and the router takes the cheapest safe one.
@@ -56,7 +61,7 @@ They follow the idea of Babel (RFC 8966), and are in src/safety.stet, routes.ste
   neighbor for a fresher number. The request follows next hops until a router has such a number, or
   the destination raises its own. It's repeated while it's needed, to any one neighbor at most every
   2 seconds.
-- **Noticing failures.** A neighbor's offers are dropped after 14 to 18 seconds of silence.
+- **Noticing failures.** A neighbor and its offers are dropped after 14 to 18 seconds of silence.
 - **Crashing.** Only the records survive, including the router's own number. They're saved before
   anything that depends on them is sent, and the simulated disk never loses them.
 
@@ -81,9 +86,12 @@ that on trust.
 
 - A router always has the cheapest safe route that it's offered. A neighbor's update replaces that
   neighbor's offers, and no other message changes them or ends its silence.
-- When its timer fires, it drops the offers of neighbors that have been silent for 14 seconds, tells
-  every neighbor all its routes, and sets the timer for 4 seconds. A message that changes what it
-  advertises brings the timer to within 100 ms.
+- It starts out hearing nobody. It hears a neighbor once that neighbor's update arrives, and no
+  other message makes it start or stop. It offers nothing to a neighbor that it doesn't hear.
+- When its timer fires, it stops hearing the neighbors that have been silent for 14 seconds, and
+  drops their offers. It tells those that it still hears all its routes, sends the others an empty
+  update, and sets the timer for 4 seconds. A message that changes what it advertises, or whom it
+  hears, brings the timer to within 100 ms.
 - After its timer fires, it has a route as cheap as any offer, safe or not. Or else, in the last 2
   seconds, it has sent a request to a neighbor with the cheapest offer, for a number that would make
   that offer safe.
@@ -126,6 +134,8 @@ that connected routers reach each other, and that none has a route to one that i
 
 - That a network settles in the time that it's given. Random networks are put through random faults,
   and their routes compared with Floyd-Warshall's.
+- That without `settle`, while some directions lose everything, routers end up with the cheapest
+  paths over the links that work both ways, and no other routes. That's tested in the same way.
 - That the simulator fires timers and delivers messages when it should, and that it carries out each
   command: failing links, crashing and restarting routers, and losing, delaying and repeating
   messages.

@@ -10,12 +10,12 @@ const triangle = "link A B\nlink B C\nlink A C 5\n"
 test "a failed link is routed around" with scenarios {
   commands = "settle\npath C A\nfail A B\npath C A\nsettle\npath B A\nroutes\n"
   expected = """
-    [22.120s] settled in 0.120s: 3 pairs connected and reachable, 0 cut off
-    [22.120s] C -> B -> A: delivered
-    [22.120s] C -> B: lost, the link from B to A is down
-    [58.460s] settled in 14.340s: 3 pairs connected and reachable, 0 cut off
-    [58.460s] B -> C -> A: delivered
-    [58.460s] routes
+    [22.230s] settled in 0.230s: 3 pairs connected and reachable, 0 cut off
+    [22.230s] C -> B -> A: delivered
+    [22.230s] C -> B: lost, the link from B to A is down
+    [58.570s] settled in 14.340s: 3 pairs connected and reachable, 0 cut off
+    [58.570s] B -> C -> A: delivered
+    [58.570s] routes
     router  to  via  cost  seqno
     A       B   C       6      1
     A       C   C       5      0
@@ -23,7 +23,7 @@ test "a failed link is routed around" with scenarios {
     B       C   C       1      0
     C       A   A       5      1
     C       B   B       1      1
-    [58.460s] no loops in 148 events
+    [58.570s] no loops in 157 events
 
     """
 
@@ -36,15 +36,15 @@ test "a crashed router is cut off, and comes back with no routes" with scenarios
   commands = "run 1s\ncrash A\npath C A\nsettle\npath C A\nroutes A\nrestart A\nroutes A\n"
   expected = """
     [1.000s] C -> B -> A: lost, A is down
-    [38.220s] settled in 15.220s: 1 pair connected and reachable, 0 cut off
-    [38.220s] C: lost, C has no route
-    [38.220s] routes
+    [38.330s] settled in 15.330s: 1 pair connected and reachable, 0 cut off
+    [38.330s] C: lost, C has no route
+    [38.330s] routes
     router  to      via  cost  seqno
     A       (down)
-    [38.220s] routes
+    [38.330s] routes
     router  to           via  cost  seqno
     A       (no routes)
-    [38.220s] no loops in 63 events
+    [38.330s] no loops in 72 events
 
     """
 
@@ -75,6 +75,98 @@ test "a router beside a one-way link takes a dearer path that works both ways" w
   })
 }
 
+test "neither end uses a link that has only ever worked one way" with scenarios {
+  input = """
+    link A B
+    trace routes
+    lose 100% A B
+    run 1m
+    path A B
+    path B A
+    settle
+    """
+
+  expected = """
+    [60.000s] A: lost, A has no route
+    [60.000s] B: lost, B has no route
+    [60.120s] B reaches A via A (cost 1, seqno 0)
+    [60.230s] A reaches B via B (cost 1, seqno 0)
+    [82.230s] settled in 0.230s: 1 pair connected and reachable, 0 cut off
+    [82.230s] no loops in 74 events
+
+    """
+
+  with_tool(() => expect run_command("", input: input) == CommandResult { stdout: expected })
+}
+
+test "a restarted router hears nobody, so its neighbors stop routing through it" with scenarios {
+  input = """
+    link A B
+    link B C
+    link A C 5
+    settle
+    lose 100% A B
+    trace routes
+    restart B
+    run 1s
+    trace off
+    run 30s
+    path A B
+    path B A
+    """
+
+  expected = """
+    [22.230s] settled in 0.230s: 3 pairs connected and reachable, 0 cut off
+    [22.230s] B crashes
+    [22.230s] B has no route to A
+    [22.230s] B has no route to C
+    [22.230s] B restarts
+    [22.240s] A has no route to B
+    [22.240s] A reaches C via C (cost 5, seqno 0)
+    [22.240s] C reaches A via A (cost 5, seqno 0)
+    [22.240s] C has no route to B
+    [22.350s] B reaches C via C (cost 1, seqno 0)
+    [22.460s] C reaches B via B (cost 1, seqno 0)
+    [22.580s] C reaches A via A (cost 5, seqno 1)
+    [22.690s] B reaches A via C (cost 6, seqno 1)
+    [53.230s] A -> C -> B: delivered
+    [53.230s] B -> C -> A: delivered
+    [53.230s] no loops in 169 events
+
+    """
+
+  with_tool(() => expect run_command("", input: input) == CommandResult { stdout: expected })
+}
+
+test "a restored link is used again" with scenarios {
+  input = """
+    link A B
+    link B C
+    link A C 5
+    settle
+    fail A B
+    path C A
+    settle
+    path B A
+    restore A B
+    settle
+    path B A
+    """
+
+  expected = """
+    [22.230s] settled in 0.230s: 3 pairs connected and reachable, 0 cut off
+    [22.230s] C -> B: lost, the link from B to A is down
+    [58.570s] settled in 14.340s: 3 pairs connected and reachable, 0 cut off
+    [58.570s] B -> C -> A: delivered
+    [82.780s] settled in 2.210s: 3 pairs connected and reachable, 0 cut off
+    [82.780s] B -> A: delivered
+    [82.780s] no loops in 220 events
+
+    """
+
+  with_tool(() => expect run_command("", input: input) == CommandResult { stdout: expected })
+}
+
 test "the seed decides the run" with scenarios {
   input = triangle + "lose 50%\nrepeat 50% A B\ndelay 0s..5s\nrun 2m\nroutes\nsettle\n"
   with_tool(() => {
@@ -89,8 +181,8 @@ test "a seed gives the run that it always has" with scenarios {
   commands = "lose 30%\nrepeat 30%\ndelay 0s..5s\nchaos 5m\nheal\nsettle"
   expected = """
     [300.000s] chaos ends after 12 link failures and 13 crashes; still down: B
-    [325.415s] settled in 0.222s: 3 pairs connected and reachable, 0 cut off
-    [325.415s] no loops in 564 events
+    [325.493s] settled in 1.497s: 3 pairs connected and reachable, 0 cut off
+    [325.493s] no loops in 712 events
 
     """
 
@@ -163,11 +255,12 @@ fn line_of_three() -> Simulator {
 test "a loop ends the run with exit code 1, whichever command is running" with Log = FakeLog {} {
   command = each(Command.run(1m), :settle, :chaos(1ms))
   var simulator = line_of_three()
-  simulator.run_for(119ms)
+  simulator.run_for(229ms)
+  simulator.crash(1)  // So that no event at B replaces the planted route before its update arrives.
   plant_route(edit simulator, 1, 0, next_hop: 2)
 
   expect play(edit simulator, [command, :routes(none)], 1) == 1
-  expect Log.lines == ["mesh: at 0.120s, packets for A go in a loop: C -> B -> C"]
+  expect Log.lines == ["mesh: at 0.230s, packets for A go in a loop: C -> B -> C"]
   expect Console.print never called
 }
 
@@ -203,10 +296,12 @@ test "a trace shows failures, routes and messages, as it's asked to" with scenar
     [1.000s] B has no route to C
     [1.000s] B restarts
     [1.010s] C has no route to A
+    [1.010s] C has no route to B
     [1.120s] B reaches C via C (cost 1, seqno 0)
-    [4.220s] lost: A tells B it reaches A (cost 0, seqno 0), B (cost 1, seqno 0), C (cost 2, seqno 0)
+    [1.230s] C reaches B via B (cost 1, seqno 0)
+    [4.330s] lost: A tells B it reaches A (cost 0, seqno 0), B (cost 1, seqno 0), C (cost 2, seqno 0)
     [4.330s] link A B is restored
-    [64.330s] no loops in 133 events
+    [64.330s] no loops in 148 events
 
     """
 
@@ -226,15 +321,18 @@ test "a command that changes nothing is neither traced nor counted" with scenari
 }
 
 test "a delay and a repeat apply only in the direction that's named" with scenarios {
-  input = "link A B\ndelay 50ms A B\nrepeat 100% A B\ntrace messages\nrun 60ms\nfail A B"
+  input = "link A B\ndelay 50ms A B\nrepeat 100% A B\ntrace messages\nrun 170ms\nfail A B"
   expected = """
-    [0.010s] delivered, sent at 0.000s: B tells A it reaches B (cost 0, seqno 0)
-    [0.010s] A reaches B via B (cost 1, seqno 0)
-    [0.060s] delivered, sent at 0.000s: A tells B it reaches A (cost 0, seqno 0)
-    [0.060s] B reaches A via A (cost 1, seqno 0)
-    [0.060s] delivered, sent at 0.000s: A tells B it reaches A (cost 0, seqno 0)
-    [0.060s] link A B fails
-    [0.060s] no loops in 5 events
+    [0.010s] delivered, sent at 0.000s: B tells A it doesn't hear A
+    [0.060s] delivered, sent at 0.000s: A tells B it doesn't hear B
+    [0.060s] delivered, sent at 0.000s: A tells B it doesn't hear B
+    [0.170s] delivered, sent at 0.110s: A tells B it reaches A (cost 0, seqno 0)
+    [0.170s] B reaches A via A (cost 1, seqno 0)
+    [0.170s] delivered, sent at 0.110s: A tells B it reaches A (cost 0, seqno 0)
+    [0.170s] delivered, sent at 0.160s: B tells A it reaches B (cost 0, seqno 0)
+    [0.170s] A reaches B via B (cost 1, seqno 0)
+    [0.170s] link A B fails
+    [0.170s] no loops in 10 events
 
     """
 
@@ -276,7 +374,7 @@ test "the examples do what they say" with scenarios {
     write_file("stale.mesh", stale_example)
     stale = run_command("stale.mesh")
     expect stale.exit_code == 0
-    expect stale.stdout.contains("[31.120s] B: lost, B has no route\n[31.120s] C -> B: lost")
+    expect stale.stdout.contains("[31.230s] B: lost, B has no route\n[31.230s] C -> B: lost")
     expect stale.stdout.contains("B -> C -> A: delivered")
 
     write_file("chaos.mesh", chaos_example)

@@ -59,6 +59,7 @@ test "a restarted router turns down the offers of those that still route through
 
 test "a repeated packet arrives though the original is lost" {
   var network = kite()
+  network.speak(1, 0s)
   original = network.wake(0, 0s)[0]
   duplicate = network.repeat(original)
   network.lose(original)

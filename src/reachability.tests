@@ -2,7 +2,7 @@ import random { Rng }
 import ./faults { Delay }
 import ./fixtures { topology_of }
 import ./safety { LinkCost }
-import ./simulator { fail_one_way, would_be_at_rest }
+import ./simulator { hang, would_be_at_rest }
 
 fn line_of_three() -> Simulator {
   Simulator.new(topology_of(3, [(0, 1, 1), (1, 2, 1)]), seed: 0)
@@ -21,7 +21,7 @@ test "a journey says where a packet stops, and why" {
 
 test "settling says how long it took, and who is connected" {
   var simulator = line_of_three()
-  expect settle(edit simulator) == Settled { took: 120ms, connected_pairs: 3, separated_pairs: 0 }
+  expect settle(edit simulator) == Settled { took: 230ms, connected_pairs: 3, separated_pairs: 0 }
   expect settle(edit simulator) == Settled { took: 0s, connected_pairs: 3, separated_pairs: 0 }
   simulator.set_link(1, 2, is_up: false)
   expect settle(edit simulator) is Settled { connected_pairs: 1, separated_pairs: 2, .. }
@@ -52,14 +52,17 @@ fn triangle() -> Simulator {
 test "a missing route is reported, whichever pair it's for and in either direction" {
   (from, to) = each((0, 1), (1, 0), (0, 2), (2, 0), (1, 2), (2, 1))
   var simulator = triangle()
+  simulator.run_for(10ms)  // Everyone is now heard, and is about to make its first offers.
   simulator.set_fault(:lose(100), from: to, to: from)
-  simulator.run_for(10ms)
+  simulator.run_for(110ms)
+  simulator.clear_faults()
   expect check_pairs(simulator) fails problem and problem == :unreachable(from, to)
 }
 
 test "a leftover route is reported, in either direction" {
   (from, to) = each((0, 1), (1, 0))
   var simulator = Simulator.new(topology_of(2, [(0, 1, 1)]), seed: 0)
+  simulator.run_for(10ms)
   simulator.set_fault(:lose(100), from: from, to: to)
   simulator.run_for(1s)
   simulator.set_link(0, 1, is_up: false)
@@ -86,7 +89,7 @@ test "a network isn't settled while a router keeps asking, though no route chang
 
   // Router 1 is left with an unsafe offer from 2, which never hears it ask.
   simulator.set_link(0, 1, is_up: false)
-  fail_one_way(edit simulator, from: 1, to: 2)
+  hang(edit simulator, 2)
   expect settle(edit simulator) fails :still_busy
 
   // It's given 22 seconds for each router and 44 more, and is then found busy within one lull.

@@ -10,7 +10,8 @@ pub const update_interval = 4s
 // reordered messages can't multiply from hop to hop.
 pub const trigger_delay = 100ms
 
-// A neighbor's offers are dropped after this much silence, which is three missed updates.
+// A router stops hearing a neighbor, and drops its offers, after this much silence. That's three
+// missed updates.
 pub const hold_time = 14s
 
 // The same request isn't sent again any sooner, whether it's the router's own or one that it passes
@@ -22,7 +23,8 @@ pub data Link { neighbor: RouterId, cost: LinkCost }
 // Asks for a route to the destination whose number is at least `seqno`.
 pub data Request { destination: RouterId, seqno: Seqno }
 
-// An update has an item for every destination, which is none if the sender has no route to it.
+// An update has an item for every destination, which is none if the sender has no route to it. If
+// the sender doesn't hear the receiver, it has no items, so a one-way link is used by neither end.
 pub type Message = update(List<Advert?>) | request(Request)
 
 pub data Packet { from: RouterId, to: RouterId, message: Message }
@@ -57,6 +59,10 @@ pub type Router {
   // That's the cheapest safe offer, and there's a route whenever an offer is safe.
   claim every destination, entry in @entries {
     destination == @id or entry.is_cheapest_safe(@neighbors, destination)
+  }
+  // It has no offers from a neighbor that it doesn't hear.
+  claim every neighbor in @neighbors {
+    neighbor.heard_at is not none or neighbor.adverts.is_empty()
   }
   // Its links never change.
   claim every method { has_same_links(old @neighbors, @neighbors) }
@@ -110,7 +116,10 @@ pub fn Router.boot(id: RouterId, links: [Link], records: [Advert?], now: Duratio
     is_as_strict(entry.record, records[destination])
   }
 
-  claim every neighbor in result.neighbors { neighbor.adverts.is_empty() }
+  claim every neighbor in result.neighbors {
+    neighbor.heard_at is none and neighbor.adverts.is_empty()
+  }
+
   claim result.asked.is_empty()
   claim result.has_links(links)
 
@@ -124,7 +133,7 @@ pub fn Router.records(self) -> List<Advert?> { @entries.map(entry => entry.recor
 
 // Handles a packet, and returns those to send. One that isn't from a neighbor is ignored.
 pub fn Router.receive(edit self, packet: Packet, now: Duration) -> List<Packet> {
-  claim every reply in result { @stands_behind(reply) }
+  claim every reply in result { @stands_behind(reply) and reply.message is :request(_) }
   claim notes_only_what_is_sent(old @asked, @asked, result, now)
   claim repeats_nothing_early(old @asked, @asked, result, now)
   claim every from: RouterId, destination: RouterId, advert: Advert {
@@ -134,7 +143,7 @@ pub fn Router.receive(edit self, packet: Packet, now: Duration) -> List<Packet> 
     }
   }
 
-  // A neighbor's update replaces its offers.
+  // A neighbor's update replaces its offers, and the router now hears that neighbor.
   claim if packet.message is :update(adverts) and (old self).has_neighbor(packet.from) {
     any neighbor in @neighbors {
       neighbor.id == packet.from and neighbor.adverts == adverts and neighbor.heard_at == now
@@ -150,6 +159,11 @@ pub fn Router.receive(edit self, packet: Packet, now: Duration) -> List<Packet> 
   claim @wake_at <= old @wake_at
   claim every destination: RouterId {
     @advertises(destination) == (old self).advertises(destination) or @wake_at <= now + 100ms
+  }
+
+  // Starting to hear a neighbor is news too.
+  claim every id: RouterId {
+    @hears(id) == (old self).hears(id) or @wake_at <= now + 100ms
   }
 
   // A neighbor's request is answered or passed on, unless the router has no route to pass it along.
@@ -188,21 +202,27 @@ pub fn Router.wake(edit self, now: Duration) -> List<Packet> {
       or has_just_asked(@asked, entry, @neighbors, destination, now)
   }
 
-  // Every neighbor is told all that it advertises, and will be again in 4 seconds.
-  claim every neighbor in @neighbors { @updates_neighbor(neighbor.id, result) }
+  // Every neighbor gets an update, and will again in 4 seconds.
+  claim every neighbor in @neighbors { @updates_neighbor(neighbor, result) }
   claim @wake_at == now + 4s
 
-  // It forgets the offers of just those neighbors that have been silent for 14 seconds.
+  // Nothing is offered to a neighbor that it doesn't hear, even one that it has only just dropped.
+  claim every packet in result { @offers_only_if_heard(packet) }
+
+  // It stops hearing just those neighbors that have been silent for 14 seconds.
   claim @neighbors.size == old @neighbors.size and every at, before in old @neighbors {
-    if now - before.heard_at >= 14s {
-      @neighbors[at].adverts.is_empty()
+    if before.heard_at is some(heard_at) and now - heard_at >= 14s {
+      @neighbors[at].heard_at is none and @neighbors[at].adverts.is_empty()
     } else {
       @neighbors[at] == before
     }
   }
 
   for edit neighbor in @neighbors {
-    if now - neighbor.heard_at >= hold_time { neighbor.adverts.clear() }
+    if neighbor.heard_at is some(heard_at) and now - heard_at >= hold_time {
+      neighbor.heard_at = none
+      neighbor.adverts.clear()
+    }
   }
 
   _ = choose_routes(edit @entries, @neighbors, @id, sender: none)
@@ -213,6 +233,14 @@ pub fn Router.wake(edit self, now: Duration) -> List<Packet> {
 
 pub spec fn Router.has_neighbor(self, id: RouterId) -> Bool {
   any neighbor in @neighbors { neighbor.id == id }
+}
+
+spec fn Router.hears(self, id: RouterId) -> Bool {
+  any neighbor in @neighbors { neighbor.id == id and neighbor.heard_at is not none }
+}
+
+spec fn Router.offers_only_if_heard(self, packet: Packet) -> Bool {
+  if packet.message is :update(adverts) { adverts.is_empty() or @hears(packet.to) } else { true }
 }
 
 spec fn Router.own_seqno(self) -> Seqno { @advertises(@id)?.seqno else 0 }
@@ -288,21 +316,25 @@ spec fn asked_at(asked: Asked, neighbor: RouterId, request: Request) -> Duration
   if note.seqno >= request.seqno { note.at } else { none }
 }
 
-spec fn Router.updates_neighbor(self, id: RouterId, packets: [Packet]) -> Bool {
+// The neighbor is told all that the router advertises if it's heard, and otherwise nothing.
+spec fn Router.updates_neighbor(self, neighbor: Neighbor, packets: [Packet]) -> Bool {
   any packet in packets {
-    packet.to == id
+    packet.to == neighbor.id
       and packet.message is :update(adverts)
-      and adverts.size == @entries.size
+      and adverts.size == (if neighbor.heard_at is none { 0 } else { @entries.size })
       and every destination, advert in adverts { advert == @advertises(destination) }
   }
 }
 
 fn Router.updates(self) -> List<Packet> {
-  claim every packet in result { @stands_behind(packet) }
-  claim every neighbor in @neighbors { @updates_neighbor(neighbor.id, result) }
+  claim every packet in result { @stands_behind(packet) and @offers_only_if_heard(packet) }
+  claim every neighbor in @neighbors { @updates_neighbor(neighbor, result) }
 
   adverts = List.filled_by(@entries.size, destination => @advert(destination))
-  @neighbors.map(neighbor => Packet { from: @id, to: neighbor.id, message: :update(adverts) })
+  @neighbors.map(neighbor => {
+    message: Message = if neighbor.heard_at is none { :update([]) } else { :update(adverts) }
+    Packet { from: @id, to: neighbor.id, message }
+  })
 }
 
 fn Router.requests(edit self, now: Duration) -> List<Packet> {
@@ -350,6 +382,7 @@ pub fn Router.advert(self, destination: RouterId) -> Advert? {
 
 // A late update may replace a newer one. That's safe, and the next update puts it right.
 fn Router.accept_update(edit self, sender: Size, adverts: [Advert?], now: Duration) {
+  if @neighbors[sender].heard_at is none { @wake_soon(now) }
   @neighbors[sender].heard_at = now
   @neighbors[sender].adverts = copy adverts
   if choose_routes(edit @entries, @neighbors, @id, sender) { @wake_soon(now) }

@@ -17,20 +17,62 @@ fn Router.hear(edit self, from: RouterId, offer: Advert?, now: Duration) {
 
 fn Router.next_hop(self) -> RouterId? { @entries[0].route?.next_hop }
 
-test "a new router advertises itself to each neighbor, and then waits" {
+test "a new router sends each neighbor an update that offers nothing, and then waits" {
   var router = Router.boot(1, links, [none, none, none], 7s)
   expect router.wake_at == 7s
 
-  message = Message.update([none, advert(0, 0), none])
+  message = Message.update([])
   expect router.wake(7s) == [Packet { from: 1, to: 0, message }, Packet { from: 1, to: 2, message }]
   expect router.wake_at == 11s
+}
+
+fn telling(from: RouterId, to: RouterId, take adverts: List<Advert?>) -> Packet {
+  Packet { from, to, message: :update(adverts) }
+}
+
+const only_itself: List<Advert?> = [none, advert(0, 0), none]
+
+test "any update makes a neighbor heard, which is news the first time" {
+  var router = started()
+  _ = router.receive(telling(2, 1, []), 1s)
+  expect router.wake_at == 1.1s
+  expect router.wake(1.1s) == [telling(1, 0, []), telling(1, 2, only_itself)]
+
+  _ = router.receive(telling(2, 1, []), 2s)
+  expect router.wake_at == 5.1s
+}
+
+test "a neighbor is heard until it's dropped as silent, and hearing it again is news" {
+  var router = started()
+  _ = router.receive(telling(0, 1, []), 1s)
+  _ = router.receive(telling(0, 1, []), 2s)
+  expect router.wake(15.999s)[0] == telling(1, 0, only_itself)
+  expect router.wake(16s)[0] == telling(1, 0, [])
+
+  _ = router.receive(telling(0, 1, []), 17s)
+  expect router.wake_at == 17.1s
+  expect router.wake(17.1s)[0] == telling(1, 0, only_itself)
+}
+
+test "a request is answered, but doesn't make its sender heard" {
+  var router = started()
+  _ = router.receive(asking(2, 1, 1, 3), 1s)
+  expect router.advert(1) == advert(3, 0)
+  expect router.wake(1.1s) == [telling(1, 0, []), telling(1, 2, [])]
+}
+
+test "a route is dropped when its next hop no longer hears the router" {
+  var router = started()
+  router.hear(0, advert(0, 0), 1s)
+  _ = router.receive(telling(0, 1, []), 2s)
+  expect router.next_hop() is none
 }
 
 test "news is passed on soon, and a repeat isn't news" {
   var router = started()
   router.hear(0, advert(3, 0), 1s)
   expect router.wake_at == 1.1s
-  expect router.wake(1.1s)[1].message == :update([advert(3, 1), advert(0, 0), none])
+  expect router.wake(1.1s)[0].message == :update([advert(3, 1), advert(0, 0), none])
 
   router.hear(0, advert(3, 0), 2s)
   expect router.wake_at == 5.1s
@@ -151,5 +193,6 @@ test "a destination raises its number once, and a late request or a restart does
   expect router.wake_at == 1.1s
 
   router = Router.boot(1, links, router.records(), 2s)
+  router.hear(0, none, 2s)
   expect router.wake(2s)[0].message == :update([none, advert(2, 0), none])
 }

@@ -8,7 +8,7 @@ pub data Neighbor {
   id: RouterId,
   link_cost: LinkCost,
   adverts: List<Advert?> = [],  // The update that arrived last, by destination.
-  heard_at: Duration = 0s,
+  heard_at: Duration? = none,   // When it arrived, or none if the router doesn't hear this one.
 }
 
 pub fn Neighbor.offer(self, destination: RouterId) -> Advert? { try @adverts.get(destination) }

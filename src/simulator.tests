@@ -16,6 +16,7 @@ fn Simulator.next_hop(self, id: RouterId, destination: RouterId) -> RouterId? {
 
 test "news takes 10ms to cross a link, and waits 100ms at each router" {
   var simulator = Simulator.new(topology_of(3, [(0, 1, 1), (1, 2, 1)]), seed: 0)
+  simulator.run_for(110ms)  // The first offers leave now, since the routers first have to be heard.
   simulator.run_for(119ms)
   expect simulator.next_hop(1, 0) == 0 and simulator.next_hop(2, 0) is none
   simulator.run_for(1ms)
@@ -92,8 +93,9 @@ test "the trace and the count of events have each real change, and no other" (st
 test "a packet is lost if its link is down when it leaves, or when it arrives" {
   is_up_at_first = each(true, false)
   var simulator = Simulator.new(topology_of(2, [(0, 1, 1)]), seed: 0)
+  simulator.run_for(100ms)  // The first offers leave at 110ms.
   simulator.set_link(0, 1, is_up_at_first)
-  simulator.run_for(5ms)
+  simulator.run_for(15ms)
   simulator.set_link(0, 1, not is_up_at_first)
   simulator.run_for(1s)
   expect simulator.route(0, 1) is none and simulator.route(1, 0) is none
@@ -105,9 +107,22 @@ pub fn plant_route(edit simulator: Simulator, id: RouterId, to: RouterId, next_h
   _ = simulator.monitor.note(id, to, Route { next_hop, offer: advert, advert })
 }
 
-// No command can do this, and the rules aren't meant to recover from it.
+// No command can do this. The routers do without the link, but `settle` expects them to use it.
 pub fn fail_one_way(edit simulator: Simulator, from: RouterId, to: RouterId) {
   simulator.failed.add((from, to))
+}
+
+// No command can do this either. The router answers nothing, but its last updates go on arriving
+// for ten minutes, and `settle` doesn't know to wait for them.
+pub fn hang(edit simulator: Simulator, id: RouterId) {
+  updates = simulator.network.wake(id, simulator.now)
+  simulator.crash(id)
+  for update in updates {
+    for round in 0..150 {
+      echo = simulator.network.repeat(update)
+      simulator.schedule(simulator.now + round * 4s, :arrive(echo, simulator.now))
+    }
+  }
 }
 
 // If so, it's proved that next hops follow the cheapest paths that avoid these links.
@@ -120,7 +135,7 @@ test "the run stops at the very event that closes a loop, whichever routers it's
     each((0, 1, 2), (0, 2, 1), (1, 0, 2), (1, 2, 0), (2, 0, 1), (2, 1, 0))
   line = topology_of(3, [(destination, middle, 1), (middle, end, 1)])
   var simulator = Simulator.new(line, seed: 0)
-  simulator.run_for(119ms)
+  simulator.run_for(229ms)
 
   // Its update is already on its way, and while it's down, no event replaces the planted route.
   simulator.crash(middle)
@@ -128,7 +143,7 @@ test "the run stops at the very event that closes a loop, whichever routers it's
 
   found = Loop { destination, hops: [end, middle, end] }
   expect simulator.run_for(1m) fails failure and failure == found
-  expect simulator.now == 120ms
+  expect simulator.now == 230ms
 }
 
 test "a loop is found when a timer closes it" {
@@ -136,11 +151,11 @@ test "a loop is found when a timer closes it" {
   var simulator = Simulator.new(topology_of(3, [(0, 1, 2), (1, 2, 1), (0, 2, 5)]), seed: 0)
   simulator.run_for(1s)
   simulator.set_link(0, 1, is_up: false)
-  simulator.run_for(15.219s)
+  simulator.run_for(15.329s)
   plant_route(edit simulator, 2, 1, next_hop: 0)
 
   expect simulator.run_for(1m) fails Loop { destination: 1, hops: [0, 2, 0] }
-  expect simulator.now == 16.22s
+  expect simulator.now == 16.33s
 }
 
 fn delay_of(delay: Duration) -> Fault { :delay(Delay { shortest: delay, longest: delay }) }
@@ -148,8 +163,10 @@ fn delay_of(delay: Duration) -> Fault { :delay(Delay { shortest: delay, longest:
 test "a fault can be set for one direction of a link" {
   var simulator = Simulator.new(topology_of(2, [(0, 1, 1)]), seed: 0)
   simulator.set_fault(:lose(100), from: 0, to: 1)
+  simulator.detail = :messages
   simulator.run_for(1m)
-  expect simulator.next_hop(0, 1) == 1 and simulator.next_hop(1, 0) is none
+  expect arrivals_at(0).size == 15 and arrivals_at(1).is_empty()
+  expect simulator.next_hop(0, 1) is none and simulator.next_hop(1, 0) is none
 }
 
 // When each message reached this router, according to the trace.
