@@ -8,8 +8,6 @@
   be asked to settle with its message faults switched off. Failed links and crashed routers stay so.
   Under steady loss routes come and go: in examples/chaos.mesh's network, with nothing failed, A had
   no path to D at 1 of 2,000 moments with `lose 20%`, and at about 80 with `lose 50%`.
-- Should `path` take `lose` into account? Here `lose` is only for routing messages, so `path A B`
-  says "delivered" even after `lose 100% A B`. It could instead name the lossy links on the way.
 - Should a scenario that's too big be refused? Here none is. Memory grows with the square of the
   number of routers, and is 1 GB for 3,000 before anything is sent. Every timer is simulated, so a
   year of `run` or `delay` takes seconds for two routers, and the longest allowed would take a day.
@@ -49,6 +47,8 @@
   crashing a crashed router change nothing, and aren't traced or counted.
 - A router that has just started hears nobody, so its first updates withdraw all that it offered.
 - Between routes of equal cost, a router keeps its next hop, or else takes the link declared first.
+- `path` reports a failed link as down, whatever it loses. It reports a link that's down or loses
+  everything before a crashed router at its far end.
 - `settle` waits for every delayed message, and then for 22 seconds with no change of route and no
   request. The time that it reports leaves out that lull, and its pairs count only running routers.
   It gives up, with exit code 1, after 22 seconds for each router and 44 more, or if a router still

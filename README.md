@@ -39,7 +39,7 @@ like `250ms`, `30s` or `1h30m`, and only `run`, `chaos` and `settle` move the cl
 | `heal` | Restores every failed link, and restarts every router that's down. |
 | `settle` | Switches off `lose`, `repeat` and `delay`, runs until routes stop changing, and checks that all connected routers reach each other. |
 | `routes [A]` | Prints every router's routes, or one router's. |
-| `path A B` | Prints where a packet from A to B would go now. |
+| `path A B` | Prints where a packet from A to B would go now. It stops at a failed link, or a direction that loses 100%, but not at lesser loss. |
 | `trace routes`, `trace messages`, `trace off` | Prints failures and route changes as they happen, or those and every message. |
 
 ## The rules
@@ -140,5 +140,6 @@ that connected routers reach each other, and that none has a route to one that i
   command: failing links, crashing and restarting routers, and losing, delaying and repeating
   messages.
 - How ties are broken.
+- Where `path` says that a packet stops.
 - What `chaos` breaks, and that the same seed gives the same run and others don't.
 - Reading scenarios, and all that's printed.

@@ -7,7 +7,12 @@ import ./simulator { Simulator }
 pub data Journey { hops: List<RouterId>, end: JourneyEnd }
 
 // Apart from `delivered`, these say what's wrong at the last hop.
-pub type JourneyEnd = delivered | router_down | no_route | link_down(to: RouterId)
+pub type JourneyEnd =
+  | delivered
+  | router_down
+  | no_route
+  | link_down(to: RouterId)
+  | link_loses_everything(to: RouterId)
 
 // This ends because the simulator stops at the first loop.
 pub fn journey(simulator: Simulator, from: RouterId, to: RouterId) -> Journey {
@@ -18,6 +23,10 @@ pub fn journey(simulator: Simulator, from: RouterId, to: RouterId) -> Journey {
     route = simulator.route(at, to) else return Journey { hops, end: :no_route }
     if not simulator.is_link_up(at, route.next_hop) {
       return Journey { hops, end: :link_down(route.next_hop) }
+    }
+
+    if simulator.loses_everything(at, route.next_hop) {
+      return Journey { hops, end: :link_loses_everything(route.next_hop) }
     }
 
     at = route.next_hop

@@ -43,6 +43,7 @@ pub fn journey(journey: Journey, names: [Text]) -> Text {
     :router_down => "lost, {last} is down"
     :no_route => "lost, {last} has no route"
     :link_down(to) => "lost, the link from {last} to {names[to]} is down"
+    :link_loses_everything(to) => "lost, the link from {last} to {names[to]} loses everything"
   }
 
   "{path(journey.hops, names)}: {outcome}"

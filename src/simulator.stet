@@ -71,6 +71,10 @@ pub fn Simulator.route(self, id: RouterId, destination: RouterId) -> Route? {
 
 pub fn Simulator.is_link_up(self, a: RouterId, b: RouterId) -> Bool { not @failed.has((a, b)) }
 
+pub fn Simulator.loses_everything(self, from: RouterId, to: RouterId) -> Bool {
+  @faults[(from, to)].lost == 100
+}
+
 // Nothing is left to change, unless a packet that's still on its way brings old news.
 pub fn Simulator.is_at_rest(self) -> Bool {
   claim if result { @has_right_routes() }
