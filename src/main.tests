@@ -301,6 +301,25 @@ test "bad input is refused before anything runs" with scenarios {
   })
 }
 
+test "a pasted no-break space doesn't make a phantom router" with scenarios {
+  with_tool(() => {
+    expect run_command("", input: "link B C\nlink A B\u{a0}5\nsettle\n")
+      == refusal("line 2: U+00A0 is a space or an invisible character, which no word can have")
+  })
+}
+
+test "names needn't be ASCII, and a comment can have any space" with scenarios {
+  input = "\u{feff}# a\u{a0}comment\nlink Zürich 東京\nsettle\npath Zürich 東京\n"
+  expected = """
+    [22.120s] settled in 0.120s: 1 pair connected and reachable, 0 cut off
+    [22.120s] Zürich -> 東京: delivered
+    [22.120s] no loops in 32 events
+
+    """
+
+  with_tool(() => expect run_command("", input: input) == CommandResult { stdout: expected })
+}
+
 test "a network recovers at the latest time that a scenario can reach" with scenarios {
   asleep = "link A B\ncrash A\ncrash B\n"
   with_tool(() => {
