@@ -48,6 +48,35 @@ test complaint {
   "explode"             => "3: there's no command called explode"
 }
 
+// Unicode's White_Space, less the five that separate words, and the three that have no width.
+const unseen_codes: List<Text> = [
+  "000B", "0085", "00A0", "1680", "2000", "2001", "2002", "2003", "2004", "2005", "2006", "2007",
+  "2008", "2009", "200A", "2028", "2029", "202F", "205F", "3000", "200B", "2060", "FEFF",
+]
+
+fn char_with(code: Str) -> Char {
+  Char.of(u32(code.parse_digits(16) else panic("it's hex"))) else panic("it's a character")
+}
+
+test "an unseen character is refused by its code wherever it's pasted, except in a comment" {
+  line = each("link A CD 5", "link CD A", "fail A B", "crash B", "lose 5% A B", "path A C")
+  for code in unseen_codes {
+    expect complaint("{line} # {char_with(code)}") == "accepted"
+    for at in 0..=line.size {
+      expect complaint("{line[..at]}{char_with(code)}{line[at..]}").starts_with("3: U+{code} ")
+    }
+  }
+}
+
+test "a name can have any other character, but for a control character" {
+  unseen = unseen_codes.map(code => char_with(code))
+  for code in 0..=0xffff {
+    c = Char.of(code) else continue
+    if c is ' ' | '#' or c.is_unsafe_to_print() or unseen.has(c) { continue }
+    expect parse("link A B{c}C").topology.names == ["A", "B{c}C"]
+  }
+}
+
 test "three dots in a range aren't read as two and a decimal point" {
   expect complaint("delay 0s...8s") == "3: expected a range such as 0s..8s, but found 0s...8s"
 }
