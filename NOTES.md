@@ -11,9 +11,6 @@
 - Should a scenario that's too big be refused? Here none is. Memory grows with the square of the
   number of routers, and is 1 GB for 3,000 before anything is sent. Every timer is simulated, so a
   year of `run` or `delay` takes seconds for two routers, and the longest allowed would take a day.
-- Should a name be allowed characters that can't be seen? Here only ASCII spaces separate words. So
-  if `link A B 5` is pasted with a no-break space before the 5, it declares a router called "B 5",
-  with no warning. The alternative is to refuse such names.
 
 ## Rules that must always hold
 1. Following next hops never leads in a circle, not even for an instant, whatever fails and however
@@ -35,6 +32,9 @@
 - A link's cost is from 1 to 4,294,967,295. Two routers have at most one link, and none has one to
   itself.
 - A router's name is any word with no `#` or control characters, and case matters.
+- Only ASCII spaces, tabs, form feeds and carriage returns separate words. Any other Unicode white
+  space, and U+200B, U+2060 and U+FEFF, are refused with the line and the character's code. That's
+  so in names and all other words, but not in comments, or for a byte order mark at the file's start.
 - The times in `run`, `chaos` and `delay` can add up to at most 300,000,000 hours.
 - A healthy link carries a message in 10 ms, and `delay` adds to that.
 - A range has exactly two dots. So that a slip isn't read as a fraction, write `0s..0.8s`, and not

@@ -24,7 +24,8 @@ the number of routers: a hundred take seconds, and a thousand can take minutes.
 ## Scenarios
 
 A scenario lists its links, and then has a command on each line. `#` begins a comment. Times look
-like `250ms`, `30s` or `1h30m`, and only `run`, `chaos` and `settle` move the clock.
+like `250ms`, `30s` or `1h30m`, and only `run`, `chaos` and `settle` move the clock. Outside comments,
+a no-break space or a zero-width space is refused, since it would hide in a name.
 
 | Command | What it does |
 |-|-|

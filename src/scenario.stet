@@ -65,6 +65,7 @@ pub fn parse(text: Str) -> Scenario {
 }
 
 fn Scenario.add(edit self, words: [Str]) {
+  for word in words { refuse_unseen(word) }
   match words {
     ["link", a, b] => @add_link(a, b, 1)
     ["link", a, b, cost] => @add_link(a, b, parse_cost(cost))
@@ -74,6 +75,16 @@ fn Scenario.add(edit self, words: [Str]) {
       @total_time += time_named(command)
       if @total_time > max_time { fail mistake("the times add up to more than 300000000h") }
       @commands.push(command)
+    }
+  }
+}
+
+// A pasted space joins two words, and an invisible character makes a name that looks like another.
+fn refuse_unseen(word: Str) {
+  for c in word.chars {
+    if c.is_space() or c is '\u{200b}' | '\u{2060}' | '\u{feff}' {
+      code = Int(c).hex(4).upper_ascii()
+      fail mistake("U+{code} is a space or an invisible character, which no word can have")
     }
   }
 }
