@@ -1,16 +1,7 @@
 # Notes
 
 ## Open questions
-- SPEC.md doesn't say whether a router is told that a link or a neighbor has failed. Here it isn't,
-  as on a radio: it only notices the silence. Until then its next hop leads nowhere, which loses
-  packets for up to 18 seconds but isn't a loop. The alternative is to tell both ends at once.
-- SPEC.md doesn't say what "settles" means while messages keep getting lost. Here a network can only
-  be asked to settle with its message faults switched off. Failed links and crashed routers stay so.
-  Under steady loss routes come and go: in examples/chaos.mesh's network, with nothing failed, A had
-  no path to D at 1 of 2,000 moments with `lose 20%`, and at about 80 with `lose 50%`.
-- Should a scenario that's too big be refused? Here none is. Memory grows with the square of the
-  number of routers, and is 1 GB for 3,000 before anything is sent. Every timer is simulated, so a
-  year of `run` or `delay` takes seconds for two routers, and the longest allowed would take a day.
+None.
 
 ## Rules that must always hold
 1. Following next hops never leads in a circle, not even for an instant, whatever fails and however
@@ -49,6 +40,7 @@
 - Between routes of equal cost, a router keeps its next hop, or else takes the link declared first.
 - `path` reports a failed link as down, whatever it loses. It reports a link that's down or loses
   everything before a crashed router at its far end.
+- `settle` leaves failed links and crashed routers as they are.
 - `settle` waits for every delayed message, and then for 22 seconds with no change of route and no
   request. The time that it reports leaves out that lull, and its pairs count only running routers.
   It gives up, with exit code 1, after 22 seconds for each router and 44 more, or if a router still

@@ -17,9 +17,20 @@ With no file, it reads the scenario from standard input:
     [58.570s] B -> C -> A: delivered
     [58.570s] no loops in 157 events
 
-It exits with 0 if all is well, 1 if it finds a loop or the network doesn't recover, and 2 for bad
-input. The same scenario and seed always give the same run. The work grows faster than the square of
-the number of routers: a hundred take seconds, and a thousand can take minutes.
+It exits with 0 if all is well, 1 if it finds a loop or the network doesn't recover, 2 for bad
+input, and 101 if its output can't be written. A closed pipe, as with `| head`, ends it quietly with
+141. The same scenario and seed always give the same run.
+
+No scenario is refused for its size. The work grows faster than the square of the number of routers:
+a hundred take seconds, and a thousand can take minutes. Memory grows with that square, and with the
+number of routers times the number of links. Messages that are held up by `delay` add to it.
+
+| Network | Memory before anything is sent | Once it has routes |
+|-|-|-|
+| A ring of 1,000 routers | 120 MB | 190 MB |
+| A star of 3,000 | 1 GB | 1.6 GB |
+| A grid of 3,000 | 1 GB | 2.2 GB |
+| 200 that are all linked | 15 MB | 290 MB |
 
 ## Scenarios
 
@@ -30,8 +41,8 @@ a no-break space or a zero-width space is refused, since it would hide in a name
 | Command | What it does |
 |-|-|
 | `link A B [COST]` | Declares a two-way link and its routers. The cost is 1 unless you give one. |
-| `fail A B`, `restore A B` | Takes a link down, or brings it back. The routers aren't told. |
-| `crash A`, `restart A` | Stops a router, or starts it from what it saved. |
+| `fail A B`, `restore A B` | Takes a link down, or brings it back. The routers aren't told, and only notice the silence. |
+| `crash A`, `restart A` | Stops a router, or starts it from what it saved. Its neighbors aren't told. |
 | `lose 20% [FROM TO]` | Loses that share of messages, everywhere or in one direction of a link. |
 | `repeat 20% [FROM TO]` | Delivers that share of messages twice. |
 | `delay 3s [FROM TO]` | Delays messages. A range such as `0s..8s` also reorders them. |

@@ -23,3 +23,7 @@ echo 'link A A' | "$PROGRAM" > out 2> err || code=$?
 test "$code" = 2
 test ! -s out
 grep -q "line 1: A can't be linked to itself" err
+
+code=0
+"$PROGRAM" line.mesh >&- 2> err || code=$?
+test "$code" = 101
