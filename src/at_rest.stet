@@ -45,7 +45,8 @@ spec fn Network.rests(self, failed: FailedLinks) -> Bool {
   }
 }
 
-// What a router would have from this neighbor after its next update, or after its silence.
+// What a router would have from this neighbor once each hears the other, or after its silence. A
+// running router always advertises itself, so there's no rest while either doesn't hear the other.
 spec fn Network.would_hear(
   self,
   failed: FailedLinks,
