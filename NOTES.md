@@ -25,7 +25,7 @@ None.
 - A router's name is any word with no `#` or control characters, and case matters.
 - Only ASCII spaces, tabs, form feeds and carriage returns separate words. Any other Unicode white
   space, and U+200B, U+2060 and U+FEFF, are refused with the line and the character's code. That's
-  so in names and all other words, but not in comments, or for a byte order mark at the file's start.
+  so in names and all other words, but not in comments, or for a leading byte order mark.
 - The times in `run`, `chaos` and `delay` can add up to at most 300,000,000 hours.
 - A healthy link carries a message in 10 ms, and `delay` adds to that.
 - A range has exactly two dots. So that a slip isn't read as a fraction, write `0s..0.8s`, and not

@@ -35,8 +35,8 @@ number of routers times the number of links. Messages that are held up by `delay
 ## Scenarios
 
 A scenario lists its links, and then has a command on each line. `#` begins a comment. Times look
-like `250ms`, `30s` or `1h30m`, and only `run`, `chaos` and `settle` move the clock. Outside comments,
-a no-break space or a zero-width space is refused, since it would hide in a name.
+like `250ms`, `30s` or `1h30m`, and only `run`, `chaos` and `settle` move the clock. Outside
+comments, a no-break space or a zero-width space is refused, since it would hide in a name.
 
 | Command | What it does |
 |-|-|
