@@ -16,6 +16,11 @@ None.
 8. A router that has stopped hearing a neighbor, or hasn't yet heard it, offers it nothing.
 9. While some directions lose everything, and there are no other message faults, routers end up with
    the cheapest paths over the links that work both ways, and no other routes, without `settle`.
+10. No outage is missed or made up, however brief: the figures are what asking `path` at every
+    moment would give.
+11. Watching changes nothing. With or without `watch`, `outages` and `expect`, a scenario and seed
+    give the same routes, messages and count of events.
+12. A run that missed an expectation never exits with 0.
 
 ## Other rules that a user would notice
 - The whole scenario is read first, so a mistake on any line means that nothing runs.
@@ -48,3 +53,13 @@ None.
 - For a given seed, `chaos` breaks the same things whatever the message faults are.
 - `chaos` may repair what the scenario broke earlier, and leaves down whatever is down at its end.
 - The count of events is of those that a router handled: timers, messages, crashes and restarts.
+- An outage that's going on at `watch` begins there. Being cut off ends an outage, as being
+  delivered does, but a change between unrouted and black-holed doesn't.
+- Outages are added, ranked and compared with a limit to the microsecond, and only cut to the
+  millisecond when printed. So one that prints as `0.000s` misses `expect recovery 0s`.
+- Another `watch` forgets the outages, but not that an expectation was missed.
+- The time in `expect recovery` doesn't count toward the 300,000,000 hours.
+- With no earlier `watch`, a line that begins with `outages` or `expect` is refused for that,
+  whatever else is wrong with its words.
+- `outages all` is always every row. A router called `all` can still be named in `outages FROM TO`.
+- Counts have commas in sentences, and none in tables.
