@@ -14,22 +14,27 @@ pub type JourneyEnd =
   | link_down(to: RouterId)
   | link_loses_everything(to: RouterId)
 
+// What becomes of a packet at one router.
+pub type Step = onward(next_hop: RouterId) | stop(JourneyEnd)
+
+pub fn step(simulator: Simulator, at: RouterId, to: RouterId) -> Step {
+  if not simulator.is_running(at) { return :stop(:router_down) }
+  if at == to { return :stop(:delivered) }
+  next_hop = simulator.route(at, to)?.next_hop else return :stop(:no_route)
+  if not simulator.is_link_up(at, next_hop) { return :stop(:link_down(next_hop)) }
+  if simulator.loses_everything(at, next_hop) { return :stop(:link_loses_everything(next_hop)) }
+  :onward(next_hop)
+}
+
 // This ends because the simulator stops at the first loop.
 pub fn journey(simulator: Simulator, from: RouterId, to: RouterId) -> Journey {
   var hops: List<RouterId> = [from], at = from
   loop {
-    if not simulator.is_running(at) { return Journey { hops, end: :router_down } }
-    if at == to { return Journey { hops, end: :delivered } }
-    route = simulator.route(at, to) else return Journey { hops, end: :no_route }
-    if not simulator.is_link_up(at, route.next_hop) {
-      return Journey { hops, end: :link_down(route.next_hop) }
+    match step(simulator, at, to) {
+      :onward(next_hop) => at = next_hop
+      :stop(end) => return Journey { hops, end }
     }
 
-    if simulator.loses_everything(at, route.next_hop) {
-      return Journey { hops, end: :link_loses_everything(route.next_hop) }
-    }
-
-    at = route.next_hop
     hops.push(at)
   }
 }
