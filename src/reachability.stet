@@ -98,13 +98,12 @@ fn check_pairs(simulator: Simulator) -> (Int, Int) {
   (connected_pairs, running.size * (running.size - 1) / 2 - connected_pairs)
 }
 
-// Searches the working links and running routers, and ignores the routes.
-fn connected_to(simulator: Simulator, start: RouterId) -> Set<RouterId> {
+// Searches the running routers and the links that work both ways, and ignores the routes.
+pub fn connected_to(simulator: Simulator, start: RouterId) -> Set<RouterId> {
   var found = Set.of([start]), unexplored: List<RouterId> = [start]
   while unexplored.pop() is some(id) {
     for link in simulator.topology.links[id] {
-      is_usable = simulator.is_link_up(id, link.neighbor) and simulator.is_running(link.neighbor)
-      if is_usable and not found.has(link.neighbor) {
+      if not found.has(link.neighbor) and joins(simulator, id, link.neighbor) {
         found.add(link.neighbor)
         unexplored.push(link.neighbor)
       }
@@ -112,4 +111,11 @@ fn connected_to(simulator: Simulator, start: RouterId) -> Set<RouterId> {
   }
 
   found
+}
+
+fn joins(simulator: Simulator, id: RouterId, neighbor: RouterId) -> Bool {
+  simulator.is_running(neighbor)
+    and simulator.is_link_up(id, neighbor)
+    and not simulator.loses_everything(id, neighbor)
+    and not simulator.loses_everything(neighbor, id)
 }

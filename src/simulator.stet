@@ -7,6 +7,7 @@ import ./network { FailedLinks, Network, PacketId }
 import ./observer { Detail, Happening, Observer }
 import ./routes { Route, RouterId }
 import ./topology { Topology }
+import ./watch { Watch }
 
 type Event = wake(RouterId) | arrive(packet: PacketId, sent_at: Duration)
 
@@ -21,6 +22,7 @@ pub type Simulator {
   pub readonly events_checked: Int = 0,
   pub readonly last_activity: Duration = 0s,  // When a route last changed, or a request was sent.
   pub readonly last_arrival: Duration = 0s,   // When all that has been sent will have arrived.
+  pub readonly watch: Watch? = none,
   pub detail: Detail = :off,
   network: Network,
   monitor: Monitor,
@@ -84,6 +86,12 @@ pub fn Simulator.is_at_rest(self) -> Bool {
 
 pub spec fn Simulator.has_right_routes(self) -> Bool { @network.has_right_routes(@failed) }
 
+// Starts measuring every flow, and forgets what was measured before.
+pub fn Simulator.start_watching(edit self) {
+  @watch = none  // So that the two aren't in memory at once.
+  @watch = Watch.new(@size(), @now)
+}
+
 // The routers at its ends aren't told.
 pub fn Simulator.set_link(edit self, a: RouterId, b: RouterId, is_up: Bool) {
   if @is_link_up(a, b) == is_up { return }
@@ -91,19 +99,24 @@ pub fn Simulator.set_link(edit self, a: RouterId, b: RouterId, is_up: Bool) {
   for direction in [(a, b), (b, a)] {
     if is_up { _ = @failed.swap_remove(direction) } else { @failed.add(direction) }
   }
+
+  @note_upheaval()
 }
 
 // A fault applies to the packets that are sent from now on.
 pub fn Simulator.set_fault(edit self, fault: Fault, from: RouterId, to: RouterId) {
   @faults[(from, to)].set(fault)
+  @note_upheaval()
 }
 
 pub fn Simulator.set_fault_everywhere(edit self, fault: Fault) {
   for _, edit faults in @faults { faults.set(fault) }
+  @note_upheaval()
 }
 
 pub fn Simulator.clear_faults(edit self) {
   for _, edit faults in @faults { faults = Faults {} }
+  @note_upheaval()
 }
 
 // The packets that it has already sent are still delivered.
@@ -111,6 +124,7 @@ pub fn Simulator.crash(edit self, id: RouterId) {
   if not @is_running(id) { return }
   @show(:crashed(id))
   @network.crash(id)
+  @note_upheaval()
   @check(id)
 }
 
@@ -128,18 +142,34 @@ pub fn Simulator.run_for(edit self, duration: Duration) {
   end = @now + duration
   while @agenda.peek() is some(first) and first.at <= end {
     next = @agenda.pop(is_earlier) else panic("the agenda has a first item")
-    @now = next.at
+    @advance_to(next.at)
     match next.event {
       :wake(id) => @wake(id)
       :arrive(packet, sent_at) => @arrive(packet, sent_at)
     }
   }
 
-  @now = end
+  @advance_to(end)
+}
+
+// Only this moves the clock, so the watch sees every state that lasts for any time.
+fn Simulator.advance_to(edit self, time: Duration) {
+  if time > @now and @watch.take() is some(taken) {
+    var watch = taken
+    watch.catch_up(self)
+    @watch = watch
+  }
+
+  @now = time
+}
+
+fn Simulator.note_upheaval(edit self) {
+  if edit @watch is some(watch) { watch.note_upheaval() }
 }
 
 fn Simulator.boot(edit self, id: RouterId) {
   @network.boot(id, @now)
+  @note_upheaval()
   @schedule_wake(id)
 }
 
@@ -222,6 +252,7 @@ fn Simulator.check(edit self, id: RouterId) {
     if not @monitor.note(id, destination, route) { continue }
     @show(:route_changed(id, destination, route))
     @last_activity = @now
+    if edit @watch is some(watch) { watch.note_route(id, destination) }
     if @monitor.loop_through(id, destination) is some(found) { fail found }
   }
 }

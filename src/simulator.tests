@@ -228,3 +228,6 @@ test "repeated and reordered messages don't multiply along a long line" {
   expect simulator.route(0, 19)?.advert.cost == 19
   expect simulator.events_checked < 30_000
 }
+
+// Nothing can change before this time, unless a command changes it.
+pub fn next_due(simulator: Simulator) -> Duration? { simulator.agenda.peek()?.at }
