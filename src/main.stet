@@ -8,10 +8,12 @@ import system
 import ./chaos
 import ./monitor { Loop }
 import ./observer { Happening, Observer }
+import ./outages
 import ./reachability { Unsettled }
 import ./report
 import ./scenario { Command }
 import ./simulator { Simulator }
+import ./watch { Watch }
 
 // Simulates a mesh network as a scenario says, and checks after every event that no route loops.
 data Options {
@@ -49,7 +51,16 @@ fn perform(edit simulator: Simulator, command: Command, edit chaos_rng: Rng) {
       journey = reachability.journey(simulator, from, to)
       say(simulator.now, report.journey(journey, simulator.topology.names))
     }
+    :watch => simulator.start_watching()
+    :outages(only, has_all_rows) => {
+      summary = outages.summary(watch_of(simulator), only, has_all_rows, simulator.now)
+      say(simulator.now, report.outages(summary, simulator.topology.names))
+    }
   }
+}
+
+fn watch_of(simulator: Simulator) -> read Watch {
+  simulator.watch else panic("a scenario that asks before it watches is refused")
 }
 
 type TracePrinter { names: List<Text> }

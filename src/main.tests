@@ -466,3 +466,115 @@ test "the examples do what they say" with scenarios {
     expect run_command("chaos.mesh").stdout.contains("15 pairs connected and reachable, 0 cut off")
   })
 }
+
+test "an outage is neither made nor broken by a state that lasts no time" with scenarios {
+  input = """
+    link A B
+    link B C
+    link A C 5
+    settle
+    watch
+    fail A B
+    outages
+    restore A B
+    run 1s
+    fail A B
+    run 2s
+    outages A B
+    restore A B
+    fail A B
+    run 1s
+    restore A B
+    run 1s
+    fail A B
+    run 3s
+    outages A B
+    outages B C
+    watch
+    run 500ms
+    outages A B
+    """
+
+  expected = """
+    [22.230s] settled in 0.230s: 3 pairs connected and reachable, 0 cut off
+    [22.230s] outages since 22.230s: 0 of 6 flows, 100.00% available
+    [25.230s] outages since 22.230s: 1 of 1 flow, 33.33% available
+    from  to  outages  longest    began  black-holed  unrouted
+    A     B         1   2.000s  23.230s       2.000s    0.000s
+    [30.230s] outages since 22.230s: 1 of 1 flow, 25.00% available
+    from  to  outages  longest    began  black-holed  unrouted
+    A     B         2   3.000s  23.230s       6.000s    0.000s
+    [30.230s] outages since 22.230s: 0 of 1 flow, 100.00% available
+    [30.730s] outages since 30.230s: 1 of 1 flow, 0.00% available
+    from  to  outages  longest    began  black-holed  unrouted
+    A     B         1   0.500s  30.230s       0.500s    0.000s
+    [30.730s] no loops in 92 events
+
+    """
+
+  with_tool(() => expect run_command("", input: input) == CommandResult { stdout: expected })
+}
+
+test "a one-way link joins nobody, until settling mends it" with scenarios {
+  input = """
+    link A B
+    link B C
+    link A C 5
+    settle
+    watch
+    lose 100% A B
+    run 30s
+    outages
+    watch
+    fail A C
+    run 30s
+    outages
+    settle
+    outages C A
+    """
+
+  expected = """
+    [22.230s] settled in 0.230s: 3 pairs connected and reachable, 0 cut off
+    [52.230s] outages since 22.230s: 4 of 6 flows, 84.12% available
+    from  to  outages  longest    began  black-holed  unrouted
+    A     B         1  14.340s  22.230s      14.000s    0.340s
+    A     C         1  14.000s  22.230s      14.000s    0.000s
+    B     A         1   0.230s  36.220s       0.000s    0.230s
+    C     A         1   0.010s  36.220s       0.000s    0.010s
+    [82.230s] outages since 52.230s: 0 of 6 flows, 100.00% available
+    [106.790s] settled in 2.560s: 3 pairs connected and reachable, 0 cut off
+    [106.790s] outages since 52.230s: 1 of 1 flow, 89.57% available
+    from  to  outages  longest    began  black-holed  unrouted
+    C     A         1   2.560s  82.230s       0.000s    2.560s
+    [106.790s] no loops in 253 events
+
+    """
+
+  with_tool(() => expect run_command("", input: input) == CommandResult { stdout: expected })
+}
+
+test "outages are added and ranked exactly, and only cut when they're printed" with scenarios {
+  commands = "settle\nwatch\nfail A B\nrun 900us\nrestore A B\nrun 1s\n"
+    + "lose 100% B C\nrun 500us\nlose 0%\nrun 1us\nlose 100% C B\nrun 901us\noutages"
+  expected = """
+    [22.230s] settled in 0.230s: 3 pairs connected and reachable, 0 cut off
+    [23.232s] outages since 22.230s: 6 of 6 flows, 99.89% available
+    from  to  outages  longest    began  black-holed  unrouted
+    C     A         2   0.000s  23.231s       0.001s    0.000s
+    C     B         1   0.000s  23.231s       0.000s    0.000s
+    A     B         1   0.000s  22.230s       0.000s    0.000s
+    A     C         2   0.000s  22.230s       0.001s    0.000s
+    B     A         1   0.000s  22.230s       0.000s    0.000s
+    B     C         1   0.000s  23.230s       0.000s    0.000s
+
+    """
+
+  with_tool(() => expect run_command("", input: triangle + commands).stdout.starts_with(expected))
+}
+
+test "a flow from a router to itself is refused" with scenarios {
+  with_tool(() => {
+    expect run_command("", input: "link A B\nwatch\nsettle\noutages A A\n")
+      == refusal("line 4: there's no flow from A to itself")
+  })
+}

@@ -4,6 +4,7 @@ import ./chaos { Damage }
 import ./monitor { Loop }
 import ./reachability { Journey, Settled, Unsettled }
 import ./observer { Happening }
+import ./outages { Summary }
 import ./router { Packet }
 import ./routes { RouterId }
 import ./safety { Advert }
@@ -47,6 +48,32 @@ pub fn journey(journey: Journey, names: [Text]) -> Text {
   }
 
   "{path(journey.hops, names)}: {outcome}"
+}
+
+pub fn outages(summary: Summary, names: [Text]) -> Text {
+  flows =
+    "{summary.affected_count.with_commas()} of {summary.flow_count.with_noun("flow", "flows")}"
+  percent = "{summary.available / 100}.{(summary.available % 100).zero_pad(2)}%"
+  headline = "outages since {seconds(summary.since)}: {flows}, {percent} available"
+  if summary.rows.is_empty() { return headline }
+
+  var rows: List<List<Text>> = [
+    ["from", "to", "outages", "longest", "began", "black-holed", "unrouted"],
+  ]
+  for row in summary.rows {
+    rows.push([
+      names[row.flow.from],
+      names[row.flow.to],
+      "{row.tally.outages}",
+      seconds(row.tally.longest),
+      seconds(row.tally.began),
+      seconds(row.tally.black_holed),
+      seconds(row.tally.unrouted),
+    ])
+  }
+
+  columns = unicode.format_table(rows, [:left, :left, :right, :right, :right, :right, :right])
+  "{headline}\n{columns.trim_end()}"
 }
 
 pub fn settled(settled: Settled) -> Text {

@@ -1,5 +1,8 @@
 import ./fixtures { topology_of }
+import ./outages { Row }
 import ./router { Request }
+import ./tally { Tally }
+import ./watch { Flow }
 
 // No scenario can cause these, so they aren't among main's tests.
 test "a broken rule is reported with the routers' names" {
@@ -26,4 +29,19 @@ test "the end of chaos lists what's still down" {
   simulator.crash(1)
   expect damage(Damage { link_failures: 2, crashes: 1 }, simulator)
     == "chaos ends after 2 link failures and 1 crash; still down: link r0 r2, r1"
+}
+
+test "counts of outages have commas in a sentence, and none in the table" {
+  var tally = Tally.new()
+  for second in 0..2000 {
+    tally.enter(if second % 2 == 0 { :unrouted } else { :cut_off }, second * 1s)
+  }
+
+  rows = [Row { flow: Flow { from: 1, to: 0 }, tally }]
+  summary = Summary { since: 0s, flow_count: 9900, affected_count: 1200, available: 905, rows }
+  expect outages(summary, ["A", "B"]) == """
+    outages since 0.000s: 1,200 of 9,900 flows, 9.05% available
+    from  to  outages  longest   began  black-holed   unrouted
+    B     A      1000   1.000s  0.000s       0.000s  1000.000s
+    """
 }

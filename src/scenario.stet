@@ -5,11 +5,13 @@ import ./observer { Detail }
 import ./routes { RouterId }
 import ./safety { LinkCost }
 import ./topology { Topology }
+import ./watch { Flow }
 
 pub data Scenario {
   topology: Topology,
   commands: List<Command>,
   total_time: Duration = 0s,  // All the times that the commands name.
+  has_watch: Bool = false,
 }
 
 pub type Command =
@@ -24,6 +26,8 @@ pub type Command =
   | routes(RouterId?)
   | path(from: RouterId, to: RouterId)
   | trace(Detail)
+  | watch
+  | outages(only: Flow?, has_all_rows: Bool)
 
 pub data BadLine { number: Int, message: Text }
 
@@ -49,6 +53,8 @@ const usages: List<Text> = [
   "routes [ROUTER]",
   "path FROM TO",
   "trace routes|messages|off",
+  "watch",
+  "outages [all | FROM TO]",
 ]
 
 pub fn parse(text: Str) -> Scenario {
@@ -69,11 +75,13 @@ fn Scenario.add(edit self, words: [Str]) {
   match words {
     ["link", a, b] => @add_link(a, b, 1)
     ["link", a, b, cost] => @add_link(a, b, parse_cost(cost))
+    ["outages", ..] if not @has_watch => fail mistake("{words[0]} needs a watch on an earlier line")
     else => {
       command = parse_command(words, @topology)
       if @topology.names.is_empty() { fail mistake("a scenario begins with its links") }
       @total_time += time_named(command)
       if @total_time > max_time { fail mistake("the times add up to more than 300000000h") }
+      if command is :watch { @has_watch = true }
       @commands.push(command)
     }
   }
@@ -129,6 +137,10 @@ fn parse_command(words: [Str], topology: Topology) -> Command {
     ["routes", name] => :routes(parse_router(name, topology))
     ["path", from, to] => :path(parse_router(from, topology), parse_router(to, topology))
     ["trace", word] if Detail.from_name(word) is some(detail) => :trace(detail)
+    ["watch"] => :watch
+    ["outages"] => :outages(none, has_all_rows: false)
+    ["outages", "all"] => :outages(none, has_all_rows: true)
+    ["outages", from, to] => :outages(parse_flow(from, to, topology), has_all_rows: true)
     else => {
       usage = usages.first_where(each => each.cut(' ').0 == words[0])
         else fail mistake("there's no command called {words[0]}")
@@ -145,6 +157,12 @@ fn parse_link(a_name: Str, b_name: Str, topology: Topology) -> (RouterId, Router
   (a, b) = (parse_router(a_name, topology), parse_router(b_name, topology))
   if not topology.are_linked(a, b) { fail mistake("{a_name} and {b_name} aren't linked") }
   (a, b)
+}
+
+fn parse_flow(from_name: Str, to_name: Str, topology: Topology) -> Flow {
+  (from, to) = (parse_router(from_name, topology), parse_router(to_name, topology))
+  if from == to { fail mistake("there's no flow from {from_name} to itself") }
+  Flow { from, to }
 }
 
 fn parse_fault(kind: Str, amount: Str) -> Fault {

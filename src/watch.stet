@@ -25,6 +25,8 @@ pub fn Watch.new(router_count: Size, now: Duration) -> Watch {
   Watch { since: now, flows: List.filled(router_count, row) }
 }
 
+pub fn Watch.router_count(self) -> Size { @flows.size }
+
 pub fn Watch.tally(self, flow: Flow, now: Duration) -> Tally {
   @flows[flow.from][flow.to].tally.as_of(now)
 }

@@ -1,0 +1,62 @@
+// What a watch has found, of every flow or of `only` one.
+import ./tally { Tally }
+import ./watch { Flow, Watch }
+
+// How many rows `outages` shows, unless it's asked for all.
+const few_rows = 10
+
+pub data Row { flow: Flow, tally: Tally }
+
+pub data Summary {
+  since: Duration,
+  flow_count: Size,
+  affected_count: Size,  // The flows that had an outage.
+  available: Int,        // In hundredths of a percent.
+  rows: List<Row>,
+}
+
+pub fn summary(watch: Watch, only: Flow?, has_all_rows: Bool, now: Duration) -> Summary {
+  flows = covered(watch, only)
+  var delivered: i128 = 0, out: i128 = 0
+  for flow in flows {
+    tally = watch.tally(flow, now)
+    delivered += tally.delivered.micros()
+    out += tally.unrouted.micros() + tally.black_holed.micros()
+  }
+
+  affected = worst_first(watch, flows, 0s, now)
+  shown = if has_all_rows { affected[..] } else { affected.first_items(few_rows) }
+  Summary {
+    since: watch.since,
+    flow_count: flows.size,
+    affected_count: affected.size,
+    available: availability(delivered, out),
+    rows: shown.map(flow => Row { flow, tally: watch.tally(flow, now) }),
+  }
+}
+
+// In hundredths of a percent, rounded down.
+fn availability(delivered: i128, out: i128) -> Int {
+  if out == 0 { 10_000 } else { Int(10_000 * delivered / (delivered + out)) }
+}
+
+// By source and then by destination, in the order that the routers were first named.
+fn covered(watch: Watch, only: Flow?) -> List<Flow> {
+  if only is some(flow) { return [flow] }
+
+  var flows = List<Flow>()
+  for from in 0..watch.router_count() {
+    for to in 0..watch.router_count() {
+      if from != to { flows.push(Flow { from, to }) }
+    }
+  }
+
+  flows
+}
+
+// The flows that had an outage longer than the limit. Those that tie stay in their order.
+fn worst_first(watch: Watch, flows: [Flow], limit: Duration, now: Duration) -> List<Flow> {
+  var found = flows.filter(flow => watch.tally(flow, now).longest > limit)
+  found.sort_by_int(flow => -watch.tally(flow, now).longest.micros())
+  found
+}

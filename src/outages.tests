@@ -1,0 +1,50 @@
+import random
+import ./chaos
+import ./fixtures { topology_of }
+import ./simulator { Simulator }
+
+test availability {
+  0, 0                 => 10_000
+  5, 0                 => 10_000
+  0, 5                 => 0
+  2, 1                 => 6666
+  1_000_000_000_000, 1 => 9999
+  3 * 9_000_000_000_000_000, 9_000_000_000_000_000 => 7500
+}
+
+// Five routers, and so twenty flows, with many ties among them.
+fn after_chaos(seed: u32) -> (Watch, Duration) {
+  ring = topology_of(5, [(0, 1, 1), (1, 2, 1), (2, 3, 1), (3, 4, 1), (4, 0, 1)])
+  var simulator = Simulator.new(ring, seed), rng = random.new(seed)
+  simulator.run_for(rng.below(3) * 200ms)
+  simulator.start_watching()
+  _ = chaos.run(edit simulator, rng.below(60) * 1s, edit rng)
+  (simulator.watch else panic("it's being watched"), simulator.now)
+}
+
+fn rows_longer_than(watch: Watch, limit: Duration, now: Duration) -> List<Row> {
+  var rows = List<Row>()
+  for to in reverse 0..5 {
+    for from in reverse 0..5 {
+      flow = Flow { from, to }
+      tally = watch.tally(flow, now)
+      if from != to and tally.longest > limit { rows.push(Row { flow, tally }) }
+    }
+  }
+
+  rows.sorted_by(row => (-row.tally.longest, row.flow.from, row.flow.to))
+}
+
+test "a summary has the flows that had an outage, the longest first" (seed: u32) {
+  (watch, now) = after_chaos(seed)
+  rows = rows_longer_than(watch, 0s, now)
+  full = summary(watch, none, has_all_rows: true, now)
+  expect full.rows == rows and full.affected_count == rows.size and full.flow_count == 20
+  expect summary(watch, none, has_all_rows: false, now)
+    == Summary { ..full, rows: copy rows.first_items(10) }
+
+  flow = Flow { from: 3, to: 1 }
+  one = summary(watch, flow, has_all_rows: true, now)
+  expect one.rows == rows.filter(row => row.flow == flow)
+  expect one.affected_count == one.rows.size and one.flow_count == 1
+}
