@@ -1,6 +1,7 @@
 // mesh [--seed N] [FILE]
 //
-// Runs a scenario. It exits with 1 if the routers break a rule, and with 2 for bad input.
+// Runs a scenario. It exits with 1 if the routers break a rule, with 2 for bad input, and with 3 if
+// an outage was longer than the scenario expects.
 import cli
 import io
 import random { Rng }
@@ -23,8 +24,10 @@ data Options {
 
 Options is cli.Cli { file as "FILE" }
 
-fn perform(edit simulator: Simulator, command: Command, edit chaos_rng: Rng) {
+// Returns false if the command is an expectation, and it's missed.
+fn perform(edit simulator: Simulator, command: Command, edit chaos_rng: Rng) -> Bool {
   claim fails == (Simulator.check failed _ or reachability.settle failed _)
+  claim if succeeds { result == not (outages.miss returned some(_)) }
 
   match command {
     :set_link(a, b, is_up) => simulator.set_link(a, b, is_up)
@@ -56,7 +59,14 @@ fn perform(edit simulator: Simulator, command: Command, edit chaos_rng: Rng) {
       summary = outages.summary(watch_of(simulator), only, has_all_rows, simulator.now)
       say(simulator.now, report.outages(summary, simulator.topology.names))
     }
+    :expect_recovery(only, limit) => {
+      miss = outages.miss(watch_of(simulator), only, limit, simulator.now)
+      say(simulator.now, report.recovery(only, limit, miss, simulator.topology.names))
+      return miss is none
+    }
   }
+
+  true
 }
 
 fn watch_of(simulator: Simulator) -> read Watch {
@@ -80,12 +90,19 @@ fn play(edit simulator: Simulator, commands: [Command], seed: Int) -> u8
     uses Console, Log, Observer {
   // Nothing on the way here swallows a loop, and no event follows one.
   claim before Simulator.check(_, _) { Simulator.check never failed }
-  claim result == if Simulator.check failed _ or reachability.settle failed _ { 1 } else { 0 }
+  claim result
+    == if Simulator.check failed _ or reachability.settle failed _ {
+      1
+    } else if outages.miss returned some(_) {
+      3
+    } else {
+      0
+    }
 
   // Chaos has its own stream, so it breaks the same things whatever the message faults are.
-  var chaos_rng = random.stream(seed, 1)
+  var chaos_rng = random.stream(seed, 1), has_missed = false
   for command in commands {
-    perform(edit simulator, command, edit chaos_rng) catch violation {
+    is_met = perform(edit simulator, command, edit chaos_rng) catch violation {
       message = match violation {
         Loop(found) => report.forwarding_loop(found, simulator.topology.names)
         Unsettled(problem) => report.unsettled(problem, simulator.topology.names)
@@ -93,10 +110,12 @@ fn play(edit simulator: Simulator, commands: [Command], seed: Int) -> u8
 
       return complain(1, "at {report.seconds(simulator.now)}, {message}")
     }
+
+    if not is_met { has_missed = true }
   }
 
   say(simulator.now, "no loops in {simulator.events_checked.with_noun("event", "events")}")
-  0
+  if has_missed { 3 } else { 0 }
 }
 
 fn main() -> u8 {

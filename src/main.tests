@@ -578,3 +578,258 @@ test "a flow from a router to itself is refused" with scenarios {
       == refusal("line 4: there's no flow from A to itself")
   })
 }
+
+test "a missed expectation is reported, and the run goes on to exit with 3" with scenarios {
+  input = """
+    link A B
+    link B C
+    link A C 5
+    settle
+    watch
+    fail A B
+    run 1m
+    outages
+    expect recovery 20s
+    expect recovery 14340ms
+    expect recovery 14100ms
+    expect recovery 10s A C
+    expect recovery 0s B C
+    path A B
+    """
+
+  expected = """
+    [22.230s] settled in 0.230s: 3 pairs connected and reachable, 0 cut off
+    [82.230s] outages since 22.230s: 4 of 6 flows, 84.26% available
+    from  to  outages  longest    began  black-holed  unrouted
+    A     B         1  14.340s  22.230s      14.100s    0.240s
+    B     A         1  14.220s  22.230s      13.990s    0.230s
+    A     C         1  14.100s  22.230s      14.100s    0.000s
+    C     A         1  14.000s  22.230s      13.990s    0.010s
+    [82.230s] recovery within 20.000s: met
+    [82.230s] recovery within 14.340s: met
+    [82.230s] recovery within 14.100s: missed by 2 flows, worst A to B, out for 14.340s from 22.230s
+    [82.230s] recovery within 10.000s for A to C: missed by 1 flow, worst A to C, out for 14.100s from 22.230s
+    [82.230s] recovery within 0.000s for B to C: met
+    [82.230s] A -> C -> B: delivered
+    [82.230s] no loops in 199 events
+
+    """
+
+  with_tool(
+    () => expect run_command("", input: input) == CommandResult { exit_code: 3, stdout: expected }
+  )
+}
+
+test "flows that are cut off have no outage" with scenarios {
+  input = """
+    link A B
+    link B C
+    settle
+    watch
+    outages
+    crash B
+    run 1m
+    outages
+    expect recovery 0s
+    restart B
+    settle
+    outages
+    expect recovery 1s
+    """
+
+  expected = """
+    [22.230s] settled in 0.230s: 3 pairs connected and reachable, 0 cut off
+    [22.230s] outages since 22.230s: 0 of 6 flows, 100.00% available
+    [82.230s] outages since 22.230s: 0 of 6 flows, 100.00% available
+    [82.230s] recovery within 0.000s: met
+    [104.460s] settled in 0.230s: 3 pairs connected and reachable, 0 cut off
+    [104.460s] outages since 22.230s: 6 of 6 flows, 99.13% available
+    from  to  outages  longest    began  black-holed  unrouted
+    A     B         1   0.230s  82.230s       0.000s    0.230s
+    A     C         1   0.230s  82.230s       0.000s    0.230s
+    C     A         1   0.230s  82.230s       0.000s    0.230s
+    C     B         1   0.230s  82.230s       0.000s    0.230s
+    B     A         1   0.120s  82.230s       0.000s    0.120s
+    B     C         1   0.120s  82.230s       0.000s    0.120s
+    [104.460s] recovery within 1.000s: met
+    [104.460s] no loops in 141 events
+
+    """
+
+  with_tool(() => expect run_command("", input: input) == CommandResult { stdout: expected })
+}
+
+test "ten rows are shown unless all are asked for, and a new watch forgets no miss" with scenarios {
+  input = """
+    link D C
+    link C B
+    link B A
+    watch
+    settle
+    outages
+    outages all
+    expect recovery 200ms
+    watch
+    run 10s
+    expect recovery 0s
+    """
+
+  expected = """
+    [22.340s] settled in 0.340s: 6 pairs connected and reachable, 0 cut off
+    [22.340s] outages since 0.000s: 12 of 12 flows, 99.13% available
+    from  to  outages  longest   began  black-holed  unrouted
+    D     A         1   0.340s  0.000s       0.000s    0.340s
+    A     D         1   0.340s  0.000s       0.000s    0.340s
+    D     B         1   0.230s  0.000s       0.000s    0.230s
+    C     A         1   0.230s  0.000s       0.000s    0.230s
+    B     D         1   0.230s  0.000s       0.000s    0.230s
+    A     C         1   0.230s  0.000s       0.000s    0.230s
+    D     C         1   0.120s  0.000s       0.000s    0.120s
+    C     D         1   0.120s  0.000s       0.000s    0.120s
+    C     B         1   0.120s  0.000s       0.000s    0.120s
+    B     C         1   0.120s  0.000s       0.000s    0.120s
+    [22.340s] outages since 0.000s: 12 of 12 flows, 99.13% available
+    from  to  outages  longest   began  black-holed  unrouted
+    D     A         1   0.340s  0.000s       0.000s    0.340s
+    A     D         1   0.340s  0.000s       0.000s    0.340s
+    D     B         1   0.230s  0.000s       0.000s    0.230s
+    C     A         1   0.230s  0.000s       0.000s    0.230s
+    B     D         1   0.230s  0.000s       0.000s    0.230s
+    A     C         1   0.230s  0.000s       0.000s    0.230s
+    D     C         1   0.120s  0.000s       0.000s    0.120s
+    C     D         1   0.120s  0.000s       0.000s    0.120s
+    C     B         1   0.120s  0.000s       0.000s    0.120s
+    B     C         1   0.120s  0.000s       0.000s    0.120s
+    B     A         1   0.120s  0.000s       0.000s    0.120s
+    A     B         1   0.120s  0.000s       0.000s    0.120s
+    [22.340s] recovery within 0.200s: missed by 6 flows, worst D to A, out for 0.340s from 0.000s
+    [32.340s] recovery within 0.000s: met
+    [32.340s] no loops in 120 events
+
+    """
+
+  with_tool(
+    () => expect run_command("", input: input) == CommandResult { exit_code: 3, stdout: expected }
+  )
+}
+
+test "being cut off splits an outage" with scenarios {
+  input = """
+    link north east
+    link east south
+    link south west 2
+    link west north 2
+    settle
+    watch
+    crash east
+    run 5s
+    fail west north
+    run 2s
+    restore west north
+    run 30s
+    restart east
+    settle
+    restart east
+    settle
+    outages all
+    expect recovery 15s north south
+    """
+
+  expected = """
+    [22.230s] settled in 0.230s: 6 pairs connected and reachable, 0 cut off
+    [81.570s] settled in 0.340s: 6 pairs connected and reachable, 0 cut off
+    [103.920s] settled in 0.350s: 6 pairs connected and reachable, 0 cut off
+    [103.920s] outages since 22.230s: 8 of 12 flows, 96.34% available
+    from   to     outages  longest    began  black-holed  unrouted
+    north  south        3   7.340s  29.230s      12.100s    0.470s
+    south  north        3   7.340s  29.230s      12.100s    0.470s
+    west   east         2   0.340s  59.230s       0.000s    0.670s
+    north  east         2   0.230s  59.230s       0.000s    0.450s
+    south  east         2   0.230s  59.230s       0.000s    0.450s
+    east   north        2   0.120s  59.230s       0.000s    0.240s
+    east   south        2   0.120s  59.230s       0.000s    0.240s
+    east   west         2   0.120s  59.230s       0.000s    0.240s
+    [103.920s] recovery within 15.000s for north to south: met
+    [103.920s] no loops in 384 events
+
+    """
+
+  with_tool(() => expect run_command("", input: input) == CommandResult { stdout: expected })
+}
+
+test "an expectation needs an earlier watch" with scenarios {
+  with_tool(() => {
+    expect run_command("", input: "link A B\nsettle\nexpect recovery 20s\nwatch\n")
+      == refusal("line 3: expect needs a watch on an earlier line")
+  })
+}
+
+test "an outage that's still going on is compared to the microsecond" with scenarios {
+  commands = "settle\nwatch\nfail A B\nrun 2us\nexpect recovery 2us\nexpect recovery 1us C A"
+  expected = """
+    [22.230s] recovery within 0.000s: met
+    [22.230s] recovery within 0.000s for C to A: missed by 1 flow, worst C to A, out for 0.000s from 22.230s
+    """
+
+  with_tool(() => {
+    run = run_command("", input: triangle + commands)
+    expect run.exit_code == 3 and run.stdout.contains(expected)
+  })
+}
+
+test "a broken rule gives exit code 1 even after a miss" with Log = FakeLog {} {
+  var simulator = line_of_three()
+  simulator.start_watching()
+  simulator.run_for(229ms)
+  if each(true, false) {
+    simulator.crash(1)
+    plant_route(edit simulator, 1, 0, next_hop: 2)
+  } else {
+    fail_one_way(edit simulator, from: 1, to: 0)
+  }
+
+  expect play(edit simulator, [:expect_recovery(none, 0s), :settle], 1) == 1
+  expect Console.print.calls.size == 1
+}
+
+const troubles: List<Text> = [
+  "fail A B", "restore A B", "crash C", "restart B", "lose 100% B C", "lose 30%", "repeat 30%",
+  "delay 0s..2s", "run 150ms", "run 15s", "chaos 20s", "heal", "settle", "routes", "path A C",
+]
+
+const questions: List<Text> = [
+  "watch",
+  "outages",
+  "outages all",
+  "outages C A",
+  "expect recovery 0s",
+  "expect recovery 1s A B",
+]
+
+// All but the answers to those questions. Only a table of outages has times in its rows.
+fn without_answers(output: Str) -> List<Text> {
+  output.lines()
+    .filter(
+      line => not line.contains("] outages since ") and not line.contains("] recovery within ")
+    )
+    .filter(line => line.starts_with("[") or not (line.starts_with("from ") or line.ends_with("s")))
+    .map(line => "{line}")
+}
+
+test "watching changes no route, message or count of events" (seed: u32) with scenarios {
+  var rng = random.new(seed)
+  var plain = triangle + "trace messages\n", watched = triangle + "trace messages\nwatch\n"
+  for _ in 0..10 {
+    trouble = troubles[rng.below(troubles.size)]
+    plain.add("{trouble}\n")
+    watched.add("{trouble}\n{questions[rng.below(questions.size)]}\n")
+  }
+
+  with_tool(() => {
+    before = run_command("--seed={seed}", input: plain)
+    after = run_command("--seed={seed}", input: watched)
+    expect without_answers(after.stdout).join("\n") + "\n" == before.stdout
+    expect before.exit_code == 0
+    expect after.exit_code == if after.stdout.contains(": missed by ") { 3 } else { 0 }
+  })
+}

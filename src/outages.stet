@@ -35,6 +35,16 @@ pub fn summary(watch: Watch, only: Flow?, has_all_rows: Bool, now: Duration) -> 
   }
 }
 
+// How many flows had an outage that was too long, and the worst of them.
+pub data Miss { flow_count: Size, worst: Row }
+
+// Returns none if no outage so far is longer than the limit.
+pub fn miss(watch: Watch, only: Flow?, limit: Duration, now: Duration) -> Miss? {
+  late = worst_first(watch, covered(watch, only), limit, now)
+  flow = try late.first()
+  Miss { flow_count: late.size, worst: Row { flow, tally: watch.tally(flow, now) } }
+}
+
 // In hundredths of a percent, rounded down.
 fn availability(delivered: i128, out: i128) -> Int {
   if out == 0 { 10_000 } else { Int(10_000 * delivered / (delivered + out)) }

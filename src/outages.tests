@@ -48,3 +48,16 @@ test "a summary has the flows that had an outage, the longest first" (seed: u32)
   expect one.rows == rows.filter(row => row.flow == flow)
   expect one.affected_count == one.rows.size and one.flow_count == 1
 }
+
+test "a limit is missed by just the flows that were out for longer" (seed: u32) {
+  (watch, now) = after_chaos(seed)
+  flow = Flow { from: 3, to: 1 }
+  own = watch.tally(flow, now).longest
+  for limit in [0s, max(own - 1us, 0s), own, 10s, now] {
+    late = rows_longer_than(watch, limit, now)
+    expect miss(watch, none, limit, now)
+      == late.first().map(worst => Miss { flow_count: late.size, worst })
+    expect miss(watch, flow, limit, now)
+      == late.first_where(row => row.flow == flow).map(worst => Miss { flow_count: 1, worst })
+  }
+}

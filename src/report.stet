@@ -4,11 +4,12 @@ import ./chaos { Damage }
 import ./monitor { Loop }
 import ./reachability { Journey, Settled, Unsettled }
 import ./observer { Happening }
-import ./outages { Summary }
+import ./outages { Miss, Summary }
 import ./router { Packet }
 import ./routes { RouterId }
 import ./safety { Advert }
 import ./simulator { Simulator }
+import ./watch { Flow }
 
 pub fn seconds(time: Duration) -> Text { "{time.ms() / 1000}.{(time.ms() % 1000).zero_pad(3)}s" }
 
@@ -76,6 +77,18 @@ pub fn outages(summary: Summary, names: [Text]) -> Text {
   "{headline}\n{columns.trim_end()}"
 }
 
+pub fn recovery(only: Flow?, limit: Duration, miss: Miss?, names: [Text]) -> Text {
+  scope = if only is some(one) { " for {flow(one, names)}" } else { "" }
+  verdict = match miss {
+    none => "met"
+    some(Miss { flow_count, worst }) =>
+      "missed by {flow_count.with_noun("flow", "flows")}, worst {flow(worst.flow, names)}, "
+        + "out for {seconds(worst.tally.longest)} from {seconds(worst.tally.began)}"
+  }
+
+  "recovery within {seconds(limit)}{scope}: {verdict}"
+}
+
 pub fn settled(settled: Settled) -> Text {
   connected = settled.connected_pairs.with_noun("pair", "pairs")
   "settled in {seconds(settled.took)}: {connected} connected and reachable, "
@@ -136,5 +149,7 @@ fn packet(packet: Packet, names: [Text]) -> Text {
 }
 
 fn advert(advert: Advert) -> Text { "(cost {advert.cost}, seqno {advert.seqno})" }
+
+fn flow(flow: Flow, names: [Text]) -> Text { "{names[flow.from]} to {names[flow.to]}" }
 
 fn path(hops: [RouterId], names: [Text]) -> Text { hops.map(id => names[id]).join(" -> ") }

@@ -44,4 +44,7 @@ test "counts of outages have commas in a sentence, and none in the table" {
     from  to  outages  longest   began  black-holed   unrouted
     B     A      1000   1.000s  0.000s       0.000s  1000.000s
     """
+
+  expect recovery(none, 5ms, Miss { flow_count: 1200, worst: rows[0] }, ["A", "B"])
+    == "recovery within 0.005s: missed by 1,200 flows, worst B to A, out for 1.000s from 0.000s"
 }

@@ -28,6 +28,7 @@ pub type Command =
   | trace(Detail)
   | watch
   | outages(only: Flow?, has_all_rows: Bool)
+  | expect_recovery(only: Flow?, limit: Duration)
 
 pub data BadLine { number: Int, message: Text }
 
@@ -55,6 +56,7 @@ const usages: List<Text> = [
   "trace routes|messages|off",
   "watch",
   "outages [all | FROM TO]",
+  "expect recovery TIME [FROM TO]",
 ]
 
 pub fn parse(text: Str) -> Scenario {
@@ -75,7 +77,8 @@ fn Scenario.add(edit self, words: [Str]) {
   match words {
     ["link", a, b] => @add_link(a, b, 1)
     ["link", a, b, cost] => @add_link(a, b, parse_cost(cost))
-    ["outages", ..] if not @has_watch => fail mistake("{words[0]} needs a watch on an earlier line")
+    ["outages" | "expect", ..] if not @has_watch =>
+      fail mistake("{words[0]} needs a watch on an earlier line")
     else => {
       command = parse_command(words, @topology)
       if @topology.names.is_empty() { fail mistake("a scenario begins with its links") }
@@ -141,6 +144,9 @@ fn parse_command(words: [Str], topology: Topology) -> Command {
     ["outages"] => :outages(none, has_all_rows: false)
     ["outages", "all"] => :outages(none, has_all_rows: true)
     ["outages", from, to] => :outages(parse_flow(from, to, topology), has_all_rows: true)
+    ["expect", "recovery", limit] => :expect_recovery(none, parse_time(limit))
+    ["expect", "recovery", limit, from, to] =>
+      :expect_recovery(parse_flow(from, to, topology), parse_time(limit))
     else => {
       usage = usages.first_where(each => each.cut(' ').0 == words[0])
         else fail mistake("there's no command called {words[0]}")

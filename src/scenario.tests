@@ -27,10 +27,12 @@ test command {
 fn after_watch(line: Str) -> Command { parse("{two_links}link C all\nwatch\n{line}").commands[1] }
 
 test after_watch {
-  "watch"         => :watch
-  "outages"       => :outages(none, false)
-  "outages all"   => :outages(none, true)
-  "outages all A" => :outages(Flow { from: 3, to: 0 }, true)
+  "watch"                  => :watch
+  "outages"                => :outages(none, false)
+  "outages all"            => :outages(none, true)
+  "outages all A"          => :outages(Flow { from: 3, to: 0 }, true)
+  "expect recovery 1.5ms"  => :expect_recovery(none, 1500us)
+  "expect recovery 0s A C" => :expect_recovery(Flow { from: 0, to: 2 }, 0s)
 }
 
 fn complaint(line: Str) -> Text {
@@ -39,29 +41,34 @@ fn complaint(line: Str) -> Text {
 }
 
 test complaint {
-  "link A C 4294967295"  => "accepted"
-  "link A C 4294967296"  => "3: expected a cost from 1 to 4294967295, but found 4294967296"
-  "link A C 0"           => "3: expected a cost from 1 to 4294967295, but found 0"
-  "link A A"             => "3: A can't be linked to itself"
-  "link B A"             => "3: B and A are already linked"
-  "link A \u{1b}c"       => "3: a router's name can't have control characters"
-  "link A"               => "3: expected: link A B [COST]"
-  "settle\n\nlink A C"   => "5: links have to come before the other commands"
-  "fail A C"             => "3: A and C aren't linked"
-  "crash D"              => "3: there's no router called D"
-  "lose 101%"            => "3: expected a whole percentage from 0% to 100%, but found 101%"
-  "repeat 5"             => "3: expected a whole percentage from 0% to 100%, but found 5"
-  "lose 5% A"            => "3: expected: lose PERCENT% [FROM TO]"
-  "delay 2s..1s"         => "3: the shorter time comes first in 2s..1s"
-  "run -1s"              => "3: expected a time such as 250ms, 30s or 5m, but found \"-1s\""
-  "trace all"            => "3: expected: trace routes|messages|off"
-  "watch A"              => "3: expected: watch"
-  "outages\nwatch"       => "3: outages needs a watch on an earlier line"
-  "# watch\noutages A D" => "4: outages needs a watch on an earlier line"
-  "watch\noutages A"     => "4: expected: outages [all | FROM TO]"
-  "watch\noutages A D"   => "4: there's no router called D"
-  "watch\noutages B B"   => "4: there's no flow from B to itself"
-  "explode"              => "3: there's no command called explode"
+  "link A C 4294967295"           => "accepted"
+  "link A C 4294967296"           => "3: expected a cost from 1 to 4294967295, but found 4294967296"
+  "link A C 0"                    => "3: expected a cost from 1 to 4294967295, but found 0"
+  "link A A"                      => "3: A can't be linked to itself"
+  "link B A"                      => "3: B and A are already linked"
+  "link A \u{1b}c"                => "3: a router's name can't have control characters"
+  "link A"                        => "3: expected: link A B [COST]"
+  "settle\n\nlink A C"            => "5: links have to come before the other commands"
+  "fail A C"                      => "3: A and C aren't linked"
+  "crash D"                       => "3: there's no router called D"
+  "lose 101%"                     => "3: expected a whole percentage from 0% to 100%, but found 101%"
+  "repeat 5"                      => "3: expected a whole percentage from 0% to 100%, but found 5"
+  "lose 5% A"                     => "3: expected: lose PERCENT% [FROM TO]"
+  "delay 2s..1s"                  => "3: the shorter time comes first in 2s..1s"
+  "run -1s"                       => "3: expected a time such as 250ms, 30s or 5m, but found \"-1s\""
+  "trace all"                     => "3: expected: trace routes|messages|off"
+  "watch A"                       => "3: expected: watch"
+  "outages\nwatch"                => "3: outages needs a watch on an earlier line"
+  "# watch\noutages A D"          => "4: outages needs a watch on an earlier line"
+  "watch\noutages A"              => "4: expected: outages [all | FROM TO]"
+  "watch\noutages A D"            => "4: there's no router called D"
+  "watch\noutages B B"            => "4: there's no flow from B to itself"
+  "expect recovery 1s"            => "3: expect needs a watch on an earlier line"
+  "watch\nexpect recovery"        => "4: expected: expect recovery TIME [FROM TO]"
+  "watch\nexpect calm 1s"         => "4: expected: expect recovery TIME [FROM TO]"
+  "watch\nexpect recovery 1s D A" => "4: there's no router called D"
+  "watch\nexpect recovery 1s A A" => "4: there's no flow from A to itself"
+  "explode"                       => "3: there's no command called explode"
 }
 
 // Unicode's White_Space, less the five that separate words, and the three that have no width.
@@ -112,6 +119,7 @@ test "a range has the two times that are written, or else it's refused" {
 
 test "a scenario can't run the clock to its end" {
   expect complaint("run 299999999h\nchaos 1h") == "accepted"
+  expect complaint("run 300000000h\nwatch\nexpect recovery 1h") == "accepted"
   last = each("run 1ms", "chaos 1ms", "delay 0s..1ms A B", "run 320255973h")
   expect complaint("run 300000000h\n{last}") == "4: the times add up to more than 300000000h"
 }

@@ -25,5 +25,11 @@ test ! -s out
 grep -q "line 1: A can't be linked to itself" err
 
 code=0
+printf '%s\n' 'link A B' watch settle 'expect recovery 0s' | "$PROGRAM" > out || code=$?
+test "$code" = 3
+grep -q 'missed by 2 flows' out
+grep -q 'no loops in' out
+
+code=0
 "$PROGRAM" line.mesh >&- 2> err || code=$?
 test "$code" = 101
