@@ -28,6 +28,9 @@ Options is cli.Cli { file as "FILE" }
 fn perform(edit simulator: Simulator, command: Command, edit chaos_rng: Rng) -> Bool {
   claim fails == (Simulator.check failed _ or reachability.settle failed _)
   claim if succeeds { result == not (outages.miss returned some(_)) }
+  claim if command is :watch | :outages(_, _) | :expect_recovery(_, _) {
+    simulator.is_same_but_for_watch(old simulator) and identical(chaos_rng, old chaos_rng)
+  }
 
   match command {
     :set_link(a, b, is_up) => simulator.set_link(a, b, is_up)

@@ -40,6 +40,16 @@ pub data Miss { flow_count: Size, worst: Row }
 
 // Returns none if no outage so far is longer than the limit.
 pub fn miss(watch: Watch, only: Flow?, limit: Duration, now: Duration) -> Miss? {
+  claim (result is none) == every flow: Flow {
+    not covers(watch, only, flow) or watch.tally(flow, now).longest <= limit
+  }
+
+  claim if result is some(found) {
+    covers(watch, only, found.worst.flow) and every flow: Flow {
+      not covers(watch, only, flow) or watch.tally(flow, now).longest <= found.worst.tally.longest
+    }
+  }
+
   late = worst_first(watch, covered(watch, only), limit, now)
   flow = try late.first()
   Miss { flow_count: late.size, worst: Row { flow, tally: watch.tally(flow, now) } }
@@ -47,16 +57,36 @@ pub fn miss(watch: Watch, only: Flow?, limit: Duration, now: Duration) -> Miss? 
 
 // In hundredths of a percent, rounded down.
 fn availability(delivered: i128, out: i128) -> Int {
+  require delivered >= 0 and out >= 0
+
+  // However brief an outage is, it isn't rounded away.
+  claim (result == 10_000) == (out == 0)
+
   if out == 0 { 10_000 } else { Int(10_000 * delivered / (delivered + out)) }
+}
+
+spec fn covers(watch: Watch, only: Flow?, flow: Flow) -> Bool {
+  if only is some(one) { return flow == one }
+  flow.from != flow.to and flow.from < watch.router_count() and flow.to < watch.router_count()
 }
 
 // By source and then by destination, in the order that the routers were first named.
 fn covered(watch: Watch, only: Flow?) -> List<Flow> {
+  claim every flow: Flow { result.has(flow) == covers(watch, only, flow) }
+
   if only is some(flow) { return [flow] }
 
   var flows = List<Flow>()
   for from in 0..watch.router_count() {
+    invariant every flow: Flow {
+      flows.has(flow) == (covers(watch, only, flow) and flow.from < from)
+    }
+
     for to in 0..watch.router_count() {
+      invariant every flow: Flow {
+        flows.has(flow) == (covers(watch, only, flow) and (flow.from, flow.to) < (from, to))
+      }
+
       if from != to { flows.push(Flow { from, to }) }
     }
   }

@@ -88,8 +88,14 @@ pub spec fn Simulator.has_right_routes(self) -> Bool { @network.has_right_routes
 
 // Starts measuring every flow, and forgets what was measured before.
 pub fn Simulator.start_watching(edit self) {
+  claim @is_same_but_for_watch(old self)
+
   @watch = none  // So that the two aren't in memory at once.
   @watch = Watch.new(@size(), @now)
+}
+
+pub spec fn Simulator.is_same_but_for_watch(self, other: Simulator) -> Bool {
+  identical(self, Simulator { ..other, watch: @watch })
 }
 
 // The routers at its ends aren't told.
@@ -154,6 +160,8 @@ pub fn Simulator.run_for(edit self, duration: Duration) {
 
 // Only this moves the clock, so the watch sees every state that lasts for any time.
 fn Simulator.advance_to(edit self, time: Duration) {
+  claim @is_same_but_for_watch(Simulator { ..old self, now: time })
+
   if time > @now and @watch.take() is some(taken) {
     var watch = taken
     watch.catch_up(self)
