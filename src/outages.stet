@@ -78,10 +78,6 @@ fn covered(watch: Watch, only: Flow?) -> List<Flow> {
 
   var flows = List<Flow>()
   for from in 0..watch.router_count() {
-    invariant every flow: Flow {
-      flows.has(flow) == (covers(watch, only, flow) and flow.from < from)
-    }
-
     for to in 0..watch.router_count() {
       invariant every flow: Flow {
         flows.has(flow) == (covers(watch, only, flow) and (flow.from, flow.to) < (from, to))

@@ -144,19 +144,6 @@ spec fn outages_in(moments: [State], end: Int) -> Int {
 pub proof fn follows_while_time_passes(tally: Tally, moments: [State]) {
   require tally.follows(moments)
   claim tally.follows(moments + [tally.state])
-
-  ignores_later(moments, tally.state, tally.until.micros())
-}
-
-proof fn ignores_later(moments: [State], later: State, end: Int) {
-  require 0 <= end <= moments.size
-  claim every state: State {
-    time_in(moments + [later], end, state) == time_in(moments, end, state)
-  }
-
-  claim outages_in(moments + [later], end) == outages_in(moments, end)
-
-  if end > 0 { ignores_later(moments, later, end - 1) }
 }
 
 proof fn stays_in_state(moments: [State], start: Int, end: Int, state: State) {
