@@ -82,7 +82,7 @@ fn check_pairs(simulator: Simulator) -> (Int, Int) {
   running = simulator.topology.routers().filter(id => simulator.is_running(id))
   var connected_pairs = 0
   for from in running {
-    connected = connected_to(simulator, from)
+    connected = connected_to(simulator, from, (a, b) => simulator.is_link_up(a, b))
     connected_pairs += connected.count(to => to > from)
     for to in 0..simulator.size() {
       if connected.has(to) {
@@ -98,12 +98,17 @@ fn check_pairs(simulator: Simulator) -> (Int, Int) {
   (connected_pairs, running.size * (running.size - 1) / 2 - connected_pairs)
 }
 
-// Searches the running routers and the links that work both ways, and ignores the routes.
-pub fn connected_to(simulator: Simulator, start: RouterId) -> Set<RouterId> {
+// Searches the running routers and the links that `works` accepts, and ignores the routes.
+pub fn connected_to(
+  simulator: Simulator,
+  start: RouterId,
+  works: fn(RouterId, RouterId) -> Bool,
+) -> Set<RouterId> {
   var found = Set.of([start]), unexplored: List<RouterId> = [start]
   while unexplored.pop() is some(id) {
     for link in simulator.topology.links[id] {
-      if not found.has(link.neighbor) and joins(simulator, id, link.neighbor) {
+      if found.has(link.neighbor) { continue }
+      if simulator.is_running(link.neighbor) and works(id, link.neighbor) {
         found.add(link.neighbor)
         unexplored.push(link.neighbor)
       }
@@ -111,11 +116,4 @@ pub fn connected_to(simulator: Simulator, start: RouterId) -> Set<RouterId> {
   }
 
   found
-}
-
-fn joins(simulator: Simulator, id: RouterId, neighbor: RouterId) -> Bool {
-  simulator.is_running(neighbor)
-    and simulator.is_link_up(id, neighbor)
-    and not simulator.loses_everything(id, neighbor)
-    and not simulator.loses_everything(neighbor, id)
 }

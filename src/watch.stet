@@ -101,9 +101,16 @@ fn islands(simulator: Simulator) -> List<RouterId?> {
   var firsts: List<RouterId?> = List.filled(simulator.size(), none)
   for id in 0..simulator.size() {
     if firsts[id] is none and simulator.is_running(id) {
-      for other in connected_to(simulator, id) { firsts[other] = id }
+      island = connected_to(simulator, id, (a, b) => works_both_ways(simulator, a, b))
+      for other in island { firsts[other] = id }
     }
   }
 
   firsts
+}
+
+fn works_both_ways(simulator: Simulator, a: RouterId, b: RouterId) -> Bool {
+  simulator.is_link_up(a, b)
+    and not simulator.loses_everything(a, b)
+    and not simulator.loses_everything(b, a)
 }
