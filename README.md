@@ -18,8 +18,8 @@ With no file, it reads the scenario from standard input:
     [58.570s] no loops in 157 events
 
 It exits with 0 if all is well, 1 if it finds a loop or the network doesn't recover, 2 for bad
-input, and 101 if its output can't be written. A closed pipe, as with `| head`, ends it quietly with
-141. The same scenario and seed always give the same run.
+input, 3 if an `expect` was missed, and 101 if its output can't be written. A closed pipe, as with
+`| head`, ends it quietly with 141. The same scenario and seed always give the same run.
 
 No scenario is refused for its size. The work grows faster than the square of the number of routers:
 a hundred take seconds, and a thousand can take minutes. Memory grows with that square, and with the
@@ -31,6 +31,10 @@ number of routers times the number of links. Messages that are held up by `delay
 | A star of 3,000 | 1 GB | 1.6 GB |
 | A grid of 3,000 | 1 GB | 2.2 GB |
 | 200 that are all linked | 15 MB | 290 MB |
+
+`watch` and its reports add about 110 bytes for each ordered pair of routers, or 1 GB for 3,000, and
+up to about 40% to the time. Each moment at which a link, a router or a fault changes costs a look
+at every pair, so a scenario that does little else is slowed much more.
 
 ## Scenarios
 
@@ -53,6 +57,47 @@ comments, a no-break space or a zero-width space is refused, since it would hide
 | `routes [A]` | Prints every router's routes, or one router's. |
 | `path A B` | Prints where a packet from A to B would go now. It stops at a failed link, or a direction that loses 100%, but not at lesser loss. |
 | `trace routes`, `trace messages`, `trace off` | Prints failures and route changes as they happen, or those and every message. |
+| `watch` | Starts measuring outages, and forgets any that were measured before. |
+| `outages`, `outages all`, `outages FROM TO` | Reports on the time since `watch`, with a row for the ten worst flows, for all that had an outage, or for one. |
+| `expect recovery TIME [FROM TO]` | Checks that no outage so far, of any flow or of that one, is longer than TIME. After a miss the run goes on, and exits with 3, unless a loop or a failed `settle` stops it with 1. |
+
+## Outages
+
+    $ printf '%s\n' 'link A B' 'link B C' 'link A C 5' settle watch 'fail A B' 'run 1m' \
+        outages 'expect recovery 20s' 'expect recovery 10s A C' | ./mesh
+    [22.230s] settled in 0.230s: 3 pairs connected and reachable, 0 cut off
+    [82.230s] outages since 22.230s: 4 of 6 flows, 84.26% available
+    from  to  outages  longest    began  black-holed  unrouted
+    A     B         1  14.340s  22.230s      14.100s    0.240s
+    B     A         1  14.220s  22.230s      13.990s    0.230s
+    A     C         1  14.100s  22.230s      14.100s    0.000s
+    C     A         1  14.000s  22.230s      13.990s    0.010s
+    [82.230s] recovery within 20.000s: met
+    [82.230s] recovery within 10.000s for A to C: missed by 1 flow, worst A to C, out for 14.100s from 22.230s
+    [82.230s] no loops in 199 events
+    $ echo $?
+    3
+
+A *flow* is an ordered pair of different routers, linked or not. At any moment it's in the first of
+these states that fits:
+
+- *delivered*, if `path` would say so;
+- *cut off*, unless both ends are running, and are joined by running routers and links that haven't
+  failed and lose 100% in neither direction;
+- *unrouted*, if `path` would stop for lack of a route;
+- *black-holed*, if it would stop for any other reason.
+
+An *outage* is an unbroken stretch in which a flow is unrouted or black-holed. A state that lasts no
+time neither makes nor breaks one, and one that's still going on counts up to now. Time counts
+during `run`, `chaos` and all of `settle`, including its lull.
+
+The first line counts the flows that had an outage. "Available" is the flows' delivered time,
+divided by that plus their outage time, rounded down, or 100.00% with no outage. A row has a flow's
+number of outages, its longest, when that began (the earliest, on a tie), and its total time in each
+of the two states. The longest outage comes first, and ties go by FROM and then TO, in the order
+that routers were first named. The "worst" flow of a miss is the first in that order.
+
+`outages` and `expect` need a `watch` on an earlier line.
 
 ## The rules
 
@@ -133,7 +178,19 @@ a network does come to rest is only tested.
 - After each event, the loop check has every router's present routes. It misses no loop among them,
   to any destination, and makes none up. That proof doesn't rely on the routing rules.
 - A loop that it finds ends the run, with no further check, and with exit code 1. A `settle` that
-  fails gives 1 too, and otherwise a run gives 0.
+  fails gives 1 too. Otherwise a run gives 3 if it missed any expectation, and 0 if it didn't.
+
+**Outages** (src/tally.stet, outages.stet, simulator.stet and main.stet)
+
+- Given each change of a flow's state, its figures are exact to the microsecond: its time in each
+  state, its number of outages, its longest, and when the first of that length began. Finding which
+  state a flow is in, and when that changes, is only tested.
+- An expectation is missed just when a flow that it covers has a longest outage above the limit, and
+  no flow that it covers has a longer one than the "worst".
+- Availability is never rounded up to 100.00%. Adding up the flows for it is only tested.
+- `watch`, `outages` and `expect` change nothing in the simulator but the measurements, and nor does
+  the measuring that's done as the clock moves. That the rest of the simulator takes no notice of
+  the measurements is only tested.
 
 The compiler also checks that a run uses no real clock, and no randomness but the seed's.
 
@@ -153,5 +210,10 @@ that connected routers reach each other, and that none has a route to one that i
   messages.
 - How ties are broken.
 - Where `path` says that a packet stops.
+- That each flow's state is the one that `path` gives. Random networks are put through random
+  faults, and the figures compared with asking `path` about every flow between every two events.
+- The order of the rows of `outages`, the counts of flows, and the percentage.
+- That a scenario has the same trace, routes and count of events with and without `watch`, and that
+  watching an hour of chaos on a 10 by 10 grid takes at most five times as long.
 - What `chaos` breaks, and that the same seed gives the same run and others don't.
 - Reading scenarios, and all that's printed.

@@ -14,9 +14,9 @@ type Watched { outcome: Outcome, tally: Tally }
 
 pub type Watch {
   pub readonly since: Duration,
-  flows: List<List<Watched>>,  // By source, and then by destination.
-  islands: List<RouterId?> = [],
-  stale: List<Flow> = [],  // The flows to look at again.
+  flows: List<List<Watched>>,     // By source, and then by destination.
+  islands: List<RouterId?> = [],  // As of the last upheaval.
+  stale: List<Flow> = [],         // The flows to look at again.
   has_upheaval: Bool = true,
 }
 
