@@ -45,9 +45,11 @@ pub fn miss(watch: Watch, only: Flow?, limit: Duration, now: Duration) -> Miss? 
   }
 
   claim if result is some(found) {
-    covers(watch, only, found.worst.flow) and every flow: Flow {
-      not covers(watch, only, flow) or watch.tally(flow, now).longest <= found.worst.tally.longest
-    }
+    covers(watch, only, found.worst.flow)
+      and found.worst.tally == watch.tally(found.worst.flow, now)
+      and every flow: Flow {
+        not covers(watch, only, flow) or watch.tally(flow, now).longest <= found.worst.tally.longest
+      }
   }
 
   late = worst_first(watch, covered(watch, only), limit, now)
