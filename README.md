@@ -34,7 +34,8 @@ number of routers times the number of links. Messages that are held up by `delay
 
 `watch` and its reports add about 110 bytes for each ordered pair of routers, or 1 GB for 3,000, and
 up to about 40% to the time. Each moment at which a link, a router or a fault changes costs a look
-at every pair, so a scenario that does little else is slowed much more.
+at every pair, so a scenario that does little else is slowed much more. `outages all` builds its table
+in memory, which takes 4 GB more for the nine million rows of 3,000 routers.
 
 ## Scenarios
 
