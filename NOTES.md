@@ -21,11 +21,14 @@ None.
 11. Watching changes nothing. With or without `watch`, `outages` and `expect`, a scenario and seed
     give the same routes, messages and count of events.
 12. A run that missed an expectation never exits with 0.
+13. After `settle`, each route's cost is exactly the sum of the costs of the links on its path.
+14. A scenario with no link that costs 0 gives exactly the output that it gave before such links
+    were allowed.
 
 ## Other rules that a user would notice
 - The whole scenario is read first, so a mistake on any line means that nothing runs.
 - Links come before all other commands. For one that appears later, fail it at the start.
-- A link's cost is from 1 to 4,294,967,295. Two routers have at most one link, and none has one to
+- A link's cost is from 0 to 4,294,967,295. Two routers have at most one link, and none has one to
   itself.
 - A router's name is any word with no `#` or control characters, and case matters.
 - Only ASCII spaces, tabs, form feeds and carriage returns separate words. Any other Unicode white
@@ -43,6 +46,8 @@ None.
   crashing a crashed router change nothing, and aren't traced or counted.
 - A router that has just started hears nobody, so its first updates withdraw all that it offered.
 - Between routes of equal cost, a router keeps its next hop, or else takes the link declared first.
+  The number of links doesn't come into it. But only safe offers are compared, and one that ties
+  across a link that costs 0 can be unsafe, since the router's own route comes back at that cost.
 - `path` reports a failed link as down, whatever it loses. It reports a link that's down or loses
   everything before a crashed router at its far end.
 - `settle` leaves failed links and crashed routers as they are.
