@@ -1,6 +1,6 @@
 // The rules that one router follows. It has no clock, disk or radio of its own: the caller passes
 // in the time, and after each call has to save `records()` before it sends what was returned.
-import ./routes { Entry, Neighbor, RouterId, is_as_strict }
+import ./routes { Adverts, Entry, Neighbor, RouterId, is_as_strict }
 import ./safety { Advert, LinkCost, Seqno, improved, is_safe }
 
 // Every neighbor gets an update at least this often, which makes up for lost and stale ones.
@@ -25,7 +25,7 @@ pub data Request { destination: RouterId, seqno: Seqno }
 
 // An update has an item for every destination, which is none if the sender has no route to it. If
 // the sender doesn't hear the receiver, it has no items, so a one-way link is used by neither end.
-pub type Message = update(List<Advert?>) | request(Request)
+pub type Message = update(Adverts) | request(Request)
 
 pub data Packet { from: RouterId, to: RouterId, message: Message }
 
@@ -221,7 +221,7 @@ pub fn Router.wake(edit self, now: Duration) -> List<Packet> {
   for edit neighbor in @neighbors {
     if neighbor.heard_at is some(heard_at) and now - heard_at >= hold_time {
       neighbor.heard_at = none
-      neighbor.adverts.clear()
+      neighbor.adverts = Frozen.of([])
     }
   }
 
@@ -330,10 +330,10 @@ fn Router.updates(self) -> List<Packet> {
   claim every packet in result { @stands_behind(packet) and @offers_only_if_heard(packet) }
   claim every neighbor in @neighbors { @updates_neighbor(neighbor, result) }
 
-  adverts = List.filled_by(@entries.size, destination => @advert(destination))
+  adverts = Frozen.of(List.filled_by(@entries.size, destination => @advert(destination)))
   @neighbors.map(neighbor => {
-    message: Message = if neighbor.heard_at is none { :update([]) } else { :update(adverts) }
-    Packet { from: @id, to: neighbor.id, message }
+    told: Adverts = if neighbor.heard_at is none { Frozen.of([]) } else { adverts }
+    Packet { from: @id, to: neighbor.id, message: :update(told) }
   })
 }
 
@@ -381,10 +381,10 @@ pub fn Router.advert(self, destination: RouterId) -> Advert? {
 }
 
 // A late update may replace a newer one. That's safe, and the next update puts it right.
-fn Router.accept_update(edit self, sender: Size, adverts: [Advert?], now: Duration) {
+fn Router.accept_update(edit self, sender: Size, adverts: Adverts, now: Duration) {
   if @neighbors[sender].heard_at is none { @wake_soon(now) }
   @neighbors[sender].heard_at = now
-  @neighbors[sender].adverts = copy adverts
+  @neighbors[sender].adverts = adverts
   if choose_routes(edit @entries, @neighbors, @id, sender) { @wake_soon(now) }
 }
 

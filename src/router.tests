@@ -12,7 +12,7 @@ fn started() -> Router {
 
 // Gives the router an update whose only item is about destination 0.
 fn Router.hear(edit self, from: RouterId, offer: Advert?, now: Duration) {
-  expect @receive(Packet { from, to: 1, message: :update([offer, none, none]) }, now).is_empty()
+  expect @receive(telling(from, 1, [offer, none, none]), now).is_empty()
 }
 
 fn Router.next_hop(self) -> RouterId? { @entries[0].route?.next_hop }
@@ -21,13 +21,13 @@ test "a new router sends each neighbor an update that offers nothing, and then w
   var router = Router.boot(1, links, [none, none, none], 7s)
   expect router.wake_at == 7s
 
-  message = Message.update([])
+  message = Message.update(Frozen.of([]))
   expect router.wake(7s) == [Packet { from: 1, to: 0, message }, Packet { from: 1, to: 2, message }]
   expect router.wake_at == 11s
 }
 
 fn telling(from: RouterId, to: RouterId, take adverts: List<Advert?>) -> Packet {
-  Packet { from, to, message: :update(adverts) }
+  Packet { from, to, message: :update(Frozen.of(adverts)) }
 }
 
 const only_itself: List<Advert?> = [none, advert(0, 0), none]
@@ -72,7 +72,7 @@ test "news is passed on soon, and a repeat isn't news" {
   var router = started()
   router.hear(0, advert(3, 0), 1s)
   expect router.wake_at == 1.1s
-  expect router.wake(1.1s)[0].message == :update([advert(3, 1), advert(0, 0), none])
+  expect router.wake(1.1s)[0] == telling(1, 0, [advert(3, 1), advert(0, 0), none])
 
   router.hear(0, advert(3, 0), 2s)
   expect router.wake_at == 5.1s
@@ -102,7 +102,7 @@ test "a stranger's update is ignored" {
 
 test "a router never takes a route to itself" {
   var router = started()
-  _ = router.receive(Packet { from: 0, to: 1, message: :update([none, advert(9, 1), none]) }, 1s)
+  _ = router.receive(telling(0, 1, [none, advert(9, 1), none]), 1s)
   expect router.entries[1].route is none
 }
 
@@ -194,5 +194,5 @@ test "a destination raises its number once, and a late request or a restart does
 
   router = Router.boot(1, links, router.records(), 2s)
   router.hear(0, none, 2s)
-  expect router.wake(2s)[0].message == :update([none, advert(2, 0), none])
+  expect router.wake(2s)[0] == telling(1, 0, [none, advert(2, 0), none])
 }

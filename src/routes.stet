@@ -4,11 +4,14 @@ import ./safety { Advert, LinkCost, Seqno, improved, is_safe, seqno_needed }
 // Routers are numbered from 0, and each one is also a destination.
 pub type RouterId = Size
 
+// An update's items, by destination. One list is shared by all who are sent it, or have heard it.
+pub type Adverts = Frozen<List<Advert?>>
+
 pub data Neighbor {
   id: RouterId,
   link_cost: LinkCost,
-  adverts: List<Advert?> = [],  // The update that arrived last, by destination.
-  heard_at: Duration? = none,   // When it arrived, or none if the router doesn't hear this one.
+  adverts: Adverts = Frozen.of([]),  // The update that arrived last.
+  heard_at: Duration? = none,        // When it arrived, or none if this neighbor isn't heard.
 }
 
 pub fn Neighbor.offer(self, destination: RouterId) -> Advert? { try @adverts.get(destination) }

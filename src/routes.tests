@@ -1,6 +1,6 @@
 // Every test here is about destination 0.
 fn offering(id: RouterId, link_cost: LinkCost, seqno: u8, cost: u8) -> Neighbor {
-  Neighbor { id, link_cost, adverts: [Advert { seqno, cost }] }
+  Neighbor { id, link_cost, adverts: Frozen.of([Advert { seqno, cost }]) }
 }
 
 test "the cheapest offer wins, counting the link and not the number" {
