@@ -1,8 +1,6 @@
 import ./safety { Advert }
 
-fn via(next_hop: RouterId) -> Route {
-  Route { next_hop, offer: Advert { seqno: 0, cost: 0 }, advert: Advert { seqno: 0, cost: 1 } }
-}
+fn via(next_hop: RouterId) -> Route { Route { next_hop, advert: Advert { seqno: 0, cost: 1 } } }
 
 test "a loop through every router is found when it closes" {
   var monitor = Monitor.new(3)

@@ -54,7 +54,7 @@ pub type Router {
 }
   claim @id < @entries.size and @entries[@id].route is none
   claim @entries[@id].record is some(own) and own.cost == 0
-  // Every route follows an offer that the router really has.
+  // Every route follows a safe offer that the router really has.
   claim every destination, entry in @entries { entry.follows(@neighbors, destination) }
   // That's the cheapest safe offer, and there's a route whenever an offer is safe.
   claim every destination, entry in @entries {

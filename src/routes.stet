@@ -16,16 +16,25 @@ pub data Neighbor {
 
 pub fn Neighbor.offer(self, destination: RouterId) -> Advert? { try @adverts.get(destination) }
 
-// `offer` is what the next hop advertised, and `advert` is what this router advertises in turn.
-pub data Route { next_hop: RouterId, offer: Advert, advert: Advert }
+// `advert` is what this router advertises in turn.
+pub data Route { next_hop: RouterId, advert: Advert }
 
-// The route follows this neighbor's offer, and adds the cost of its link.
-pub spec fn Route.is_through(self, neighbor: Neighbor, destination: RouterId) -> Bool {
+// The route follows this neighbor's offer, which is safe, and adds the cost of its link.
+pub spec fn Route.is_through(
+  self,
+  neighbor: Neighbor,
+  destination: RouterId,
+  record: Advert?,
+) -> Bool {
   @next_hop == neighbor.id
-    and neighbor.offer(destination) == @offer
-    and @advert.seqno == @offer.seqno
-    and @advert.cost == @offer.cost + neighbor.link_cost
+    and neighbor.offer(destination) is some(offer)
+    and is_safe(offer, record)
+    and @advert.seqno == offer.seqno
+    and @advert.cost == offer.cost + neighbor.link_cost
 }
+
+// A route that a router could take, and the offer that it would follow.
+data Candidate { route: Route, offer: Advert }
 
 // A tie goes to the current next hop, so that equal routes don't flap.
 fn cheapest_safe_route(
@@ -33,25 +42,27 @@ fn cheapest_safe_route(
   destination: RouterId,
   record: Advert?,
   current_hop: RouterId?,
-) -> Route? {
-  claim if result is some(route) {
-    is_safe(route.offer, record)
-      and any neighbor in neighbors { route.is_through(neighbor, destination) }
+) -> Candidate? {
+  claim if result is some(found) {
+    any neighbor in neighbors {
+      neighbor.offer(destination) == found.offer
+        and found.route.is_through(neighbor, destination, record)
+    }
   }
 
-  claim every neighbor in neighbors { is_no_cheaper(neighbor, destination, record, result) }
+  claim every neighbor in neighbors { is_no_cheaper(neighbor, destination, record, result?.route) }
 
-  var cheapest: Route? = none
+  var cheapest: Candidate? = none
   for neighbor in neighbors {
     offer = neighbor.offer(destination) else continue
     if not is_safe(offer, record) { continue }
     advert = offer.across(neighbor.link_cost)
-    if cheapest is some(rival) {
+    if cheapest?.route is some(rival) {
       if advert.cost > rival.advert.cost { continue }
       if advert.cost == rival.advert.cost and current_hop != neighbor.id { continue }
     }
 
-    cheapest = Route { next_hop: neighbor.id, offer, advert }
+    cheapest = Candidate { route: Route { next_hop: neighbor.id, advert }, offer }
   }
 
   cheapest
@@ -73,17 +84,15 @@ spec fn is_no_cheaper(
 
 // What a router knows of one destination.
 pub type Entry { pub readonly record: Advert?, pub readonly route: Route? }
-  // The route in use is safe, and the record already covers what's advertised for it.
-  claim if @route is some(route) {
-    is_safe(route.offer, @record) and not is_safe(route.advert, @record)
-  }
+  // The record already covers what's advertised for the route.
+  claim if @route is some(route) { not is_safe(route.advert, @record) }
 
 pub fn Entry.without_route(record: Advert?) -> Entry { Entry { record, route: none } }
 
-// If there's a route, its next hop really offers it.
+// If there's a route, its next hop really offers it, and that offer is safe.
 pub spec fn Entry.follows(self, neighbors: [Neighbor], destination: RouterId) -> Bool {
   if @route is some(route) {
-    any neighbor in neighbors { route.is_through(neighbor, destination) }
+    any neighbor in neighbors { route.is_through(neighbor, destination, @record) }
   } else {
     true
   }
@@ -103,7 +112,7 @@ pub fn Entry.choose(edit self, neighbors: [Neighbor], destination: RouterId) -> 
   claim result == (@route?.advert != (old @route)?.advert)
 
   advertised = @route?.advert
-  @route = cheapest_safe_route(neighbors, destination, @record, @route?.next_hop)
+  @route = cheapest_safe_route(neighbors, destination, @record, @route?.next_hop)?.route
   if @route is some(route) { @record = improved(@record, route.advert) }
   @route?.advert != advertised
 }
@@ -131,10 +140,10 @@ pub fn Entry.need(self, neighbors: [Neighbor], destination: RouterId) -> Need? {
   }
 
   record = try @record
-  cheapest = try cheapest_safe_route(neighbors, destination, none, none)
-  if is_safe(cheapest.offer, record) { return none }
+  Candidate { route: cheapest, offer } = try cheapest_safe_route(neighbors, destination, none, none)
+  if is_safe(offer, record) { return none }
   if @route is some(route) and route.advert.cost <= cheapest.advert.cost { return none }
-  Need { neighbor: cheapest.next_hop, seqno: seqno_needed(cheapest.offer.cost, record) }
+  Need { neighbor: cheapest.next_hop, seqno: seqno_needed(offer.cost, record) }
 }
 
 // The neighbor that's asked has the cheapest offer of all. That offer is unsafe, and would be safe

@@ -104,7 +104,7 @@ test "a packet is lost if its link is down when it leaves, or when it arrives" {
 // The rules can't make a loop, so tests plant part of one in the monitor.
 pub fn plant_route(edit simulator: Simulator, id: RouterId, to: RouterId, next_hop: RouterId) {
   advert = Advert { seqno: 0, cost: 0 }
-  _ = simulator.monitor.note(id, to, Route { next_hop, offer: advert, advert })
+  _ = simulator.monitor.note(id, to, Route { next_hop, advert })
 }
 
 // No command can do this. The routers do without the link, but `settle` expects them to use it.
