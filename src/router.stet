@@ -53,7 +53,7 @@ pub type Router {
   asked: Asked = Map(),
 }
   claim @id < @entries.size and @entries[@id].route is none
-  claim @entries[@id].record is some(own) and own.cost == 0
+  claim @entries[@id].record is some(own) and own.cost == 0 and own.depth == 0
   // Every route follows a safe offer that the router really has.
   claim every destination, entry in @entries { entry.follows(@neighbors, destination) }
   // That's the cheapest safe offer, and there's a route whenever an offer is safe.

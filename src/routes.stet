@@ -31,6 +31,7 @@ pub spec fn Route.is_through(
     and is_safe(offer, record)
     and @advert.seqno == offer.seqno
     and @advert.cost == offer.cost + neighbor.link_cost
+    and offer.beats(@advert)
 }
 
 // A route that a router could take, and the offer that it would follow.
@@ -143,7 +144,7 @@ pub fn Entry.need(self, neighbors: [Neighbor], destination: RouterId) -> Need? {
   Candidate { route: cheapest, offer } = try cheapest_safe_route(neighbors, destination, none, none)
   if is_safe(offer, record) { return none }
   if @route is some(route) and route.advert.cost <= cheapest.advert.cost { return none }
-  Need { neighbor: cheapest.next_hop, seqno: seqno_needed(offer.cost, record) }
+  Need { neighbor: cheapest.next_hop, seqno: seqno_needed(offer, record) }
 }
 
 // The neighbor that's asked has the cheapest offer of all. That offer is unsafe, and would be safe
@@ -160,7 +161,7 @@ pub spec fn Entry.is_worth_asking(
       and neighbor.offer(destination) is some(offer)
       and nobody_offers_less(neighbors, destination, offer.cost + neighbor.link_cost)
       and not is_safe(offer, @record)
-      and is_safe(Advert { seqno, cost: offer.cost }, @record)
+      and is_safe(Advert { ..offer, seqno }, @record)
   }
 }
 

@@ -48,3 +48,28 @@ test "a route that gets dearer leaves the record as it was" {
   expect entry.route?.advert == Advert { seqno: 0, cost: 14 }
   expect entry.record == Advert { seqno: 0, cost: 5 }
 }
+
+fn offering_at_depth(id: RouterId, link_cost: LinkCost, cost: u8, depth: u8) -> Neighbor {
+  Neighbor { id, link_cost, adverts: Frozen.of([Advert { seqno: 0, cost, depth }]) }
+}
+
+test "depth breaks no tie" {
+  deep = offering_at_depth(1, 0, 4, 9)
+  shallow = each(offering_at_depth(2, 0, 4, 0), offering_at_depth(2, 4, 0, 0))
+  var entry = Entry.without_route(none)
+  _ = entry.choose([deep, shallow], 0)
+  expect entry.route?.next_hop == 1
+
+  expect not entry.is_affected_by(shallow, 0)
+  _ = entry.choose([shallow, deep], 0)
+  expect entry.route?.next_hop == 1
+}
+
+test "an echo across a free link is turned down, though it costs no more than the record" {
+  var entry = Entry.without_route(none)
+  _ = entry.choose([offering_at_depth(1, 0, 0, 0)], 0)
+
+  neighbors = [Neighbor { id: 1, link_cost: 0 }, offering_at_depth(2, 0, 0, 2)]
+  _ = entry.choose(neighbors, 0)
+  expect entry.route is none and entry.need(neighbors, 0) == Need { neighbor: 2, seqno: 1 }
+}

@@ -2,26 +2,35 @@
 //
 // For each destination, a router remembers its record: the best advertisement that it has ever been
 // able to make. Whatever depends on this router is worse than that record, since passing a route on
-// keeps its number and adds to its cost. So an advertisement that beats the record can't lead back.
+// keeps its number and adds to its cost, or else to its depth. So an advertisement that beats the
+// record can't lead back.
 
 // Sequence numbers only grow. They have 63 bits, so they never need to wrap.
 pub type Seqno = Int where it >= 0
 pub type Cost = Int where it >= 0
+pub type LinkCost = Int where 0 <= it <= 0xffff_ffff
 
-// A free link would let two routers each be as good as the other.
-pub type LinkCost = Int where 1 <= it <= 0xffff_ffff
+// Across a free link, which costs 0, a router has the same cost as its next hop, and each could
+// seem as good as the other. So it's one deeper, and across any other link its depth is 0. Depth
+// only decides what's safe. It's no part of a cost, breaks no tie between routes, and is never
+// printed.
+pub type Depth = Int where it >= 0
 
 // What a router says of one destination: "as of its number `seqno`, I reach it at this cost".
-pub data Advert { seqno: Seqno, cost: Cost }
+pub data Advert { seqno: Seqno, cost: Cost, depth: Depth = 0 }
 
-// A fresher number always wins, and with the same number, the lower cost does.
+// A fresher number always wins, then a lower cost does, and then a lower depth.
 pub fn Advert.beats(self, other: Advert) -> Bool {
-  @seqno > other.seqno or (@seqno == other.seqno and @cost < other.cost)
+  if @seqno != other.seqno { return @seqno > other.seqno }
+  @cost < other.cost or (@cost == other.cost and @depth < other.depth)
 }
 
 // What a router can advertise if it follows this advertisement across a link.
 pub fn Advert.across(self, link_cost: LinkCost) -> Advert {
-  Advert { seqno: @seqno, cost: @cost + link_cost }
+  claim @beats(result)
+
+  depth = if link_cost == 0 { @depth + 1 } else { 0 }
+  Advert { seqno: @seqno, cost: @cost + link_cost, depth }
 }
 
 // A router with no record has never advertised the destination, so nothing can depend on it.
@@ -39,11 +48,17 @@ pub fn improved(record: Advert?, advert: Advert) -> Advert {
   if record is some(best) and best.beats(advert) { best } else { advert }
 }
 
-// The number to ask for, so that a route at this cost becomes safe.
-pub fn seqno_needed(cost: Cost, record: Advert) -> Seqno {
+// The number to ask for, so that an offer at this cost and depth becomes safe.
+pub fn seqno_needed(offer: Advert, record: Advert) -> Seqno {
   // It's the lowest number that will do, so the destination isn't made to raise its own for
   // nothing.
-  claim every seqno: Seqno { is_safe(Advert { seqno, cost }, record) == (seqno >= result) }
+  claim every seqno: Seqno {
+    is_safe(Advert { ..offer, seqno }, record) == (seqno >= result)
+  }
 
-  if cost < record.cost { record.seqno } else { record.seqno + 1 }
+  if (offer.cost, offer.depth) < (record.cost, record.depth) {
+    record.seqno
+  } else {
+    record.seqno + 1
+  }
 }

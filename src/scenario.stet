@@ -181,7 +181,7 @@ fn parse_fault(kind: Str, amount: Str) -> Fault {
 
 fn parse_cost(word: Str) -> LinkCost {
   if word.to_int() is some(number) and LinkCost.of(number) is some(cost) { return cost }
-  fail mistake("expected a cost from 1 to 4294967295, but found {word}")
+  fail mistake("expected a cost from 0 to 4294967295, but found {word}")
 }
 
 fn parse_percent(word: Str) -> Percent {

@@ -42,8 +42,10 @@ fn complaint(line: Str) -> Text {
 
 test complaint {
   "link A C 4294967295"           => "accepted"
-  "link A C 4294967296"           => "3: expected a cost from 1 to 4294967295, but found 4294967296"
-  "link A C 0"                    => "3: expected a cost from 1 to 4294967295, but found 0"
+  "link A C 4294967296"           => "3: expected a cost from 0 to 4294967295, but found 4294967296"
+  "link A C 0"                    => "accepted"
+  "link A C -1"                   => "3: expected a cost from 0 to 4294967295, but found -1"
+  "link A C 0.5"                  => "3: expected a cost from 0 to 4294967295, but found 0.5"
   "link A A"                      => "3: A can't be linked to itself"
   "link B A"                      => "3: B and A are already linked"
   "link A \u{1b}c"                => "3: a router's name can't have control characters"
