@@ -1,9 +1,13 @@
 import random
+import ./safety { LinkCost }
 
-// Four routers in a ring, with a diagonal and uneven costs.
-fn kite() -> Network {
+const uneven: [LinkCost; 5] = [1, 1, 2, 7, 1]
+
+// Four routers in a ring, with a diagonal.
+fn kite(costs: [LinkCost; 5] = uneven) -> Network {
   var links = List.filled(4, List<Link>())
-  for (a, b, cost) in [(0, 1, 1), (1, 2, 1), (2, 3, 2), (3, 0, 7), (1, 3, 1)] {
+  for at, (a, b) in [(0, 1), (1, 2), (2, 3), (3, 0), (1, 3)] {
+    cost = costs[at]
     links[a].push(Link { neighbor: b, cost })
     links[b].push(Link { neighbor: a, cost })
   }
@@ -18,8 +22,11 @@ fn Network.speak(edit self, id: RouterId, now: Duration) {
   for packet in @wake(id, now) { _ = @deliver(packet, now) }
 }
 
-fn settled_kite() -> Network {
-  var network = kite()
+// The second has a circle of free links, and the third has no other kind.
+fn each_costs() -> [LinkCost; 5] { each(uneven, [1, 0, 0, 7, 0], [0, 0, 0, 0, 0]) }
+
+fn settled_kite(costs: [LinkCost; 5] = uneven) -> Network {
+  var network = kite(costs)
   for turn in 0..12 { network.speak(turn % 4, 0s) }
   network
 }
@@ -115,7 +122,7 @@ fn Network.all_routes(self) -> List<List<Route?>> {
 }
 
 test "a network comes to rest after any failures, and then no route changes" {
-  var network = settled_kite(), now = 0s, failed: FailedLinks = Set()
+  var network = settled_kite(each_costs()), now = 0s, failed: FailedLinks = Set()
   for (a, b) in [(0, 1), (1, 2), (2, 3), (3, 0), (1, 3)] {
     if each(false, true) { failed.extend([(a, b), (b, a)]) }
   }
@@ -134,7 +141,7 @@ test "a network comes to rest after any failures, and then no route changes" {
 }
 
 test "next hops never form a loop, in whatever order things happen" (seed: u32) {
-  var network = settled_kite(), rng = random.new(seed), now = 0s
+  var network = settled_kite(each_costs()), rng = random.new(seed), now = 0s
   for _ in 0..500 {
     id = rng.below(4)
     packet = rng.choice(network.in_flight.keys())

@@ -1,6 +1,6 @@
 import random { Rng }
 import ./faults { Delay, Percent }
-import ./fixtures { topology_of }
+import ./fixtures { each_mix_with_free, topology_of }
 import ./safety { LinkCost }
 import ./simulator { hang, would_be_at_rest }
 
@@ -193,10 +193,11 @@ fn cheapest_costs(wires: [Wire], is_running: [Bool]) -> Map<(Int, Int), Int> {
 
 // Costs are often equal, so that there are ties, and sometimes far apart.
 fn random_wires(size: Size, edit rng: Rng) -> List<Wire> {
+  costs = each_mix_with_free([1, 1, 1, 2, 3, 40, 0xffff_ffff])
   var wires = List<Wire>()
   for a in 0..size {
     for b in 0..a {
-      cost = [1, 1, 1, 2, 3, 40, 0xffff_ffff][rng.below(7)]
+      cost = costs[rng.below(costs.size)]
       if b == a - 1 or rng.chance(0.3) { wires.push(Wire { a, b, cost }) }
     }
   }
@@ -209,8 +210,22 @@ fn expect_cheapest_paths(simulator: Simulator, wires: [Wire], is_running: [Bool]
   for from in 0..is_running.size {
     for to in 0..is_running.size {
       expect simulator.route(from, to)?.advert.cost == costs.get((from, to))
+      if simulator.route(from, to) is some(route) {
+        taken = journey(simulator, from, to)
+        expect taken.end is :delivered and cost_along(taken.hops, wires) == route.advert.cost
+      }
     }
   }
+}
+
+fn cost_along(hops: [RouterId], wires: [Wire]) -> Int {
+  var total = 0
+  for at in 1..hops.size {
+    ends = (max(hops[at - 1], hops[at]), min(hops[at - 1], hops[at]))
+    total += wires.first_where(wire => (wire.a, wire.b) == ends)?.cost else panic("they're linked")
+  }
+
+  total
 }
 
 test "after any trouble, a network settles on the cheapest paths" (seed: u32) {

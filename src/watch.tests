@@ -1,6 +1,6 @@
 import random { Rng }
 import ./faults { Delay }
-import ./fixtures { topology_of }
+import ./fixtures { each_mix_with_free, topology_of }
 import ./reachability { journey }
 import ./safety { LinkCost }
 import ./simulator { next_due }
@@ -53,10 +53,13 @@ fn run_and_ask(edit simulator: Simulator, duration: Duration, edit histories: Hi
 // It needn't be all in one piece.
 fn random_simulator(edit rng: Rng) -> Simulator {
   size = 2 + rng.below(4)
-  var links: List<(RouterId, RouterId, LinkCost)> = [(0, size - 1, 1)]
+  costs = each_mix_with_free([1, 1, 5])
+  var links: List<(RouterId, RouterId, LinkCost)> = [(0, size - 1, costs[0])]
   for a in 0..size - 1 {
     for b in a + 1..size {
-      if (a, b) != (0, size - 1) and rng.chance(0.6) { links.push((a, b, [1, 1, 5][rng.below(3)])) }
+      if (a, b) != (0, size - 1) and rng.chance(0.6) {
+        links.push((a, b, costs[rng.below(costs.size)]))
+      }
     }
   }
 

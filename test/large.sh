@@ -1,5 +1,6 @@
 #!/bin/sh
 # Puts a grid of 100 routers and a ring of 200 through every kind of fault, with the built program.
+# The grid goes through it again with half of its links free, and with all of them.
 set -eu
 
 awk 'BEGIN {
@@ -20,3 +21,8 @@ survives() {
 
 survives grid 4,950
 survives ring 19,900
+
+awk '{ print $1, $2, $3, ($4 > 4 ? $4 : 0) }' grid > half_free
+awk '{ print $1, $2, $3, 0 }' grid > all_free
+survives half_free 4,950
+survives all_free 4,950
