@@ -2,6 +2,8 @@ import ./faults { Delay }
 import ./fixtures { topology_of }
 import ./observer { Happening, Observer }
 import ./reachability { Settled, settle }
+import ./routes { RouterId }
+import ./safety { LinkCost }
 
 test "a ring settles after chaos, and is whole again once it's healed" (seed: u32) {
   ring = topology_of(5, [(0, 1, 1), (1, 2, 1), (2, 3, 3), (3, 4, 1), (4, 0, 1), (1, 3, 9)])
@@ -63,4 +65,24 @@ test "healing touches only what's down" {
   simulator.crash(1)
   heal(edit simulator)
   expect upheavals()[2..] == [:link_changed(0, 2, true), :restarted(1)]
+}
+
+test "with free links, each change of route is one that the trace can show" (seed: u32) {
+  var rng = random.new(seed), shown = Map<(Int, Int), (Int, Int, Int)?>()
+  links = [(0, 1), (1, 2), (2, 3), (3, 4), (4, 0), (1, 3), (0, 2)].map(
+    ((a, b)) => (RouterId(a), RouterId(b), LinkCost([0, 0, 1, 2][rng.below(4)]))
+  )
+  var simulator = Simulator.new(topology_of(5, links), seed)
+  simulator.set_fault_everywhere(:lose(20))
+  simulator.set_fault_everywhere(:delay(Delay { shortest: 0s, longest: 2s }))
+  simulator.detail = :routes
+  _ = run(edit simulator, 3m, edit rng)
+
+  for call in Observer.note.calls {
+    :route_changed(id, to, route) = call.args.happening else continue
+    line =
+      route.map(taken => (Int(taken.next_hop), Int(taken.advert.cost), Int(taken.advert.seqno)))
+    expect line != (shown.get((id, to)) else none)
+    shown[(id, to)] = line
+  }
 }

@@ -974,3 +974,12 @@ test "a cost that's out of range is refused" with scenarios {
       == refusal("line 2: expected a cost from 0 to 4294967295, but found {cost}")
   })
 }
+
+test "a route isn't traced again when its next hop finds another as cheap" with scenarios {
+  links = "link T M 2\nlink M X 0\nlink T N\nlink N X\nlink X Y 0\n"
+  with_tool(() => {
+    trace = run_command("", input: links + "settle\ntrace routes\nfail M X\nsettle").stdout
+    expect trace.count("X reaches T via N (cost 2, seqno 0)") == 1
+    expect trace.count("Y reaches T") == 0
+  })
+}

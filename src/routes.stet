@@ -114,7 +114,11 @@ pub fn Entry.choose(edit self, neighbors: [Neighbor], destination: RouterId) -> 
 
   advertised = @route?.advert
   @route = cheapest_safe_route(neighbors, destination, @record, @route?.next_hop)?.route
-  if @route is some(route) { @record = improved(@record, route.advert) }
+  if edit @route is some(route) {
+    route.advert = route.advert.at_recorded_depth(@record)
+    @record = improved(@record, route.advert)
+  }
+
   @route?.advert != advertised
 }
 

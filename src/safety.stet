@@ -33,6 +33,12 @@ pub fn Advert.across(self, link_cost: LinkCost) -> Advert {
   Advert { seqno: @seqno, cost: @cost + link_cost, depth }
 }
 
+// While a router's number and cost are its record's, so is its depth. Otherwise a change that
+// nobody could see would be sent on as news, and be traced as a change of route.
+pub fn Advert.at_recorded_depth(self, record: Advert?) -> Advert {
+  if record is some(best) and best.seqno == @seqno and best.cost == @cost { best } else { self }
+}
+
 // A router with no record has never advertised the destination, so nothing can depend on it.
 pub fn is_safe(advert: Advert, record: Advert?) -> Bool {
   if record is some(best) { advert.beats(best) } else { true }
