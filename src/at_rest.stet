@@ -119,7 +119,8 @@ spec fn Network.is_sealed(self, failed: FailedLinks, island: Set<RouterId>) -> B
   }
 }
 
-// Following next hops gets a packet there, over links that work and add up to this cost.
+// Following next hops gets a packet there, over links that work and add up to this cost. A free
+// link also has to lower the depth, or this could go round a circle of them without end.
 spec fn Network.delivers(
   self,
   failed: FailedLinks,
@@ -127,7 +128,7 @@ spec fn Network.delivers(
   to: RouterId,
   cost: Int,
 ) -> Bool {
-  decreases max(cost, 0)
+  decreases (max(cost, 0), @depth(from, to))
 
   if from == to { return cost == 0 and @is_up(to) }
   route = @route(from, to) else return false
@@ -135,8 +136,13 @@ spec fn Network.delivers(
     link.neighbor == route.next_hop
       and @can_cross(failed, from, link)
       and link.cost <= cost
+      and (link.cost > 0 or @depth(link.neighbor, to) < @depth(from, to))
       and @delivers(failed, link.neighbor, to, cost - link.cost)
   }
+}
+
+spec fn Network.depth(self, from: RouterId, to: RouterId) -> Int {
+  @advertises(from, to)?.depth else 0
 }
 
 proof fn rest_is_right(network: Network, failed: FailedLinks) {
@@ -168,10 +174,10 @@ proof fn rest_is_right(network: Network, failed: FailedLinks) {
   }
 }
 
-// The next hop advertises a lower cost, so this ends at the destination.
+// The next hop advertises a lower cost, or else a lower depth, so this ends at the destination.
 proof fn routes_deliver(network: Network, failed: FailedLinks, from: RouterId, to: RouterId) {
   require network.rests(failed)
-  decreases network.advertises(from, to)?.cost else 0
+  decreases (network.advertises(from, to)?.cost else 0, network.depth(from, to))
   claim if network.advertises(from, to) is some(advert) {
     network.delivers(failed, from, to, advert.cost)
   }
@@ -203,7 +209,7 @@ proof fn routes_stay_inside(
   to: RouterId,
 ) {
   require network.rests(failed) and network.is_sealed(failed, island) and island.has(from)
-  decreases network.advertises(from, to)?.cost else 0
+  decreases (network.advertises(from, to)?.cost else 0, network.depth(from, to))
   claim if network.advertises(from, to) is not none { island.has(to) }
 
   if network.route(from, to) is some(route) {

@@ -92,6 +92,15 @@ proof fn next_hop_is_ahead(network: Network, id: RouterId, destination: RouterId
   claim if network.route(id, destination) is some(route) {
     is_ahead(network.nodes, route.next_hop, id, destination)
   }
+
+  route = network.route(id, destination) else return
+  :running(router) = network.nodes[id] else return
+  entry = router.entries[destination]
+  prove entry.record is not none
+  prove entry.follows(router.neighbors, destination)
+  prove any offer: Advert {
+    router.has_heard(route.next_hop, destination, offer) and is_safe(offer, entry.record)
+  }
 }
 
 proof fn records_improve_along(network: Network, path: [RouterId], destination: RouterId) {

@@ -37,8 +37,9 @@ pub spec fn Route.is_through(
 // A route that a router could take, and the offer that it would follow.
 data Candidate { route: Route, offer: Advert }
 
-// A tie goes to the current next hop, so that equal routes don't flap.
-fn cheapest_safe_route(
+// A tie goes to the current next hop, so that equal routes don't flap. Most of a run is spent here,
+// and inlining saves copying out the candidate.
+inline fn cheapest_safe_route(
   neighbors: [Neighbor],
   destination: RouterId,
   record: Advert?,
@@ -48,6 +49,8 @@ fn cheapest_safe_route(
     any neighbor in neighbors {
       neighbor.offer(destination) == found.offer
         and found.route.is_through(neighbor, destination, record)
+        and found.route.advert.depth
+          == if neighbor.link_cost == 0 { found.offer.depth + 1 } else { 0 }
     }
   }
 
@@ -87,6 +90,10 @@ spec fn is_no_cheaper(
 pub type Entry { pub readonly record: Advert?, pub readonly route: Route? }
   // The record already covers what's advertised for the route.
   claim if @route is some(route) { not is_safe(route.advert, @record) }
+  // A route is as its record says, or else it's dearer, and then it can't be across a free link.
+  claim if @route is some(route) and @record is some(best) and route.advert != best {
+    route.advert.seqno == best.seqno and route.advert.cost > best.cost and route.advert.depth == 0
+  }
 
 pub fn Entry.without_route(record: Advert?) -> Entry { Entry { record, route: none } }
 
@@ -111,6 +118,11 @@ pub fn Entry.choose(edit self, neighbors: [Neighbor], destination: RouterId) -> 
   claim @follows(neighbors, destination)
   claim @is_cheapest_safe(neighbors, destination)
   claim result == (@route?.advert != (old @route)?.advert)
+
+  // Depth alone is never news.
+  claim if @route is some(now) and (old @route) is some(was) {
+    result == (now.advert.seqno != was.advert.seqno or now.advert.cost != was.advert.cost)
+  }
 
   advertised = @route?.advert
   @route = cheapest_safe_route(neighbors, destination, @record, @route?.next_hop)?.route
