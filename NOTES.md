@@ -22,8 +22,7 @@ None.
     give the same routes, messages and count of events.
 12. A run that missed an expectation never exits with 0.
 13. After `settle`, each route's cost is exactly the sum of the costs of the links on its path.
-14. A scenario with no link that costs 0 gives exactly the output that it gave before such links
-    were allowed.
+14. A scenario that ran before a link could cost 0 gives exactly the output that it gave then.
 
 ## Other rules that a user would notice
 - The whole scenario is read first, so a mistake on any line means that nothing runs.

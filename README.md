@@ -22,15 +22,15 @@ input, 3 if an `expect` was missed, and 101 if its output can't be written. A cl
 `| head`, ends it quietly with 141. The same scenario and seed always give the same run.
 
 No scenario is refused for its size. The work grows faster than the square of the number of routers:
-a hundred take seconds, and a thousand can take minutes. Memory grows with that square, and with the
-number of routers times the number of links. Messages that are held up by `delay` add to it.
+a hundred take seconds, and a thousand can take minutes. Memory grows with that square. Messages that
+are held up by `delay` add to it, and so do old updates that are kept because later ones were lost.
 
 | Network | Memory before anything is sent | Once it has routes |
 |-|-|-|
-| A ring of 1,000 routers | 120 MB | 190 MB |
-| A star of 3,000 | 1 GB | 1.6 GB |
-| A grid of 3,000 | 1 GB | 2.2 GB |
-| 200 that are all linked | 15 MB | 290 MB |
+| A ring of 1,000 routers | 115 MB | 170 MB |
+| A star of 3,000 | 1 GB | 1.5 GB |
+| A grid of 3,000 | 1 GB | 1.5 GB |
+| 200 that are all linked | 15 MB | 20 MB |
 
 `watch` and its reports add about 110 bytes for each ordered pair of routers, or 1 GB for 3,000, and
 up to about 40% to the time. Each moment at which a link, a router or a fault changes costs a look
@@ -45,7 +45,7 @@ comments, a no-break space or a zero-width space is refused, since it would hide
 
 | Command | What it does |
 |-|-|
-| `link A B [COST]` | Declares a two-way link and its routers. The cost is 1 unless you give one. |
+| `link A B [COST]` | Declares a two-way link and its routers. The cost is a whole number from 0 to 4,294,967,295, and is 1 unless you give one. |
 | `fail A B`, `restore A B` | Takes a link down, or brings it back. The routers aren't told, and only notice the silence. |
 | `crash A`, `restart A` | Stops a router, or starts it from what it saved. Its neighbors aren't told. |
 | `lose 20% [FROM TO]` | Loses that share of messages, everywhere or in one direction of a link. |
@@ -61,6 +61,10 @@ comments, a no-break space or a zero-width space is refused, since it would hide
 | `watch` | Starts measuring outages, and forgets any that were measured before. |
 | `outages`, `outages all`, `outages FROM TO` | Reports on the time since `watch`, with a row for the ten worst flows, for all that had an outage, or for one. |
 | `expect recovery TIME [FROM TO]` | Checks that no outage so far, of any flow or of that one, is longer than TIME. After a miss the run goes on, and exits with 3, unless a loop or a failed `settle` stops it with 1. |
+
+A cost may be 0, as for a cable between two routers on one mast. Such a *free* link adds nothing to
+a route's cost, and is otherwise like any other. So a route that costs 0 wins over one that costs 1,
+however many links it crosses.
 
 ## Outages
 
@@ -112,9 +116,13 @@ They follow the idea of Babel (RFC 8966), and are in src/safety.stet, routes.ste
   update too, but theirs offers nothing, and is traced as "A tells B it doesn't hear B". So neither
   end goes on using a link that works only one way.
 - **Accepting.** For each destination, a router keeps a *record*: the best route that it has ever
-  had. A higher number is better, and with the same number a lower cost is. An advertisement is
+  had. A higher number is better, then a lower cost, and then a lower depth. An advertisement is
   *safe* only if it's strictly better than the record, and the router takes the cheapest safe one.
   So records get strictly better along next hops, which can't happen in a circle.
+- **Free links.** Across one of these a router has the same cost as its next hop, so advertisements
+  also carry a *depth*: one more than the next hop's across a free link, and 0 across any other.
+  While a route's number and cost are the record's, it keeps the record's depth. Depth only decides
+  what's safe. It's no part of a cost, breaks no tie between routes, and is never printed.
 - **Asking.** If a router's cheapest offer is unsafe, and it has no route as cheap, it asks that
   neighbor for a fresher number. The request follows next hops until a router has such a number, or
   the destination raises its own. It's repeated while it's needed, to any one neighbor at most every
@@ -127,11 +135,11 @@ They follow the idea of Babel (RFC 8966), and are in src/safety.stet, routes.ste
 
 ### Proved
 
-These hold for any network, and any order of timers, crashes, restarts, and delivered, lost and
-repeated messages. They take it that routers don't lie, messages aren't corrupted and saved records
-aren't lost. They're about calls that return: that nothing panics or runs forever is only tested.
-"Safe" means what `is_safe` says, which the code uses too, but the absence of loops doesn't take
-that on trust.
+These hold for any network, with or without free links, and any order of timers, crashes, restarts,
+and delivered, lost and repeated messages. They take it that routers don't lie, messages aren't
+corrupted and saved records aren't lost. They're about calls that return: that nothing panics or
+runs forever is only tested. "Safe" means what `is_safe` says, which the code uses too, but the
+absence of loops doesn't take that on trust.
 
 **No loops** (src/network.stet)
 
@@ -168,7 +176,8 @@ A network is *at rest* if no update would be news, no router has an offer from a
 or from a crashed router, and none needs a fresher number. In any network at rest:
 
 - Connected routers have routes to each other, and no path is cheaper.
-- Following next hops delivers a packet, over working links, at the cost that the route says.
+- Following next hops delivers a packet, over working links whose costs add up to exactly the
+  route's cost.
 - Nobody has a route to a router that it's cut off from.
 
 `settle` checks on every call that the network is at rest, so these hold whenever it succeeds. That
@@ -210,6 +219,9 @@ that connected routers reach each other, and that none has a route to one that i
   command: failing links, crashing and restarting routers, and losing, delaying and repeating
   messages.
 - How ties are broken.
+- That a trace never repeats a route because only its depth has changed.
+- That a scenario with no free link gives the output that it gave before they were allowed.
+  test/same_runs.sh keeps the checksums of five full traces.
 - Where `path` says that a packet stops.
 - That each flow's state is the one that `path` gives. Random networks are put through random
   faults, and the figures compared with asking `path` about every flow between every two events.
