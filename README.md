@@ -138,8 +138,10 @@ They follow the idea of Babel (RFC 8966), and are in src/safety.stet, routes.ste
 These hold for any network, with or without free links, and any order of timers, crashes, restarts,
 and delivered, lost and repeated messages. They take it that routers don't lie, messages aren't
 corrupted and saved records aren't lost. They're about calls that return: that nothing panics or
-runs forever is only tested. "Safe" means what `is_safe` says, which the code uses too, but the
-absence of loops doesn't take that on trust.
+runs forever is only tested.
+
+The proofs don't reach from your scenario to the output. That each line is read and carried out as
+written, with its routers, costs and times, and that the answers are printed right, is only tested.
 
 **No loops** (src/network.stet)
 
@@ -147,6 +149,9 @@ absence of loops doesn't take that on trust.
 - A router only uses an advertisement that's safe, and one that was unsafe for it stays unsafe, even
   after a restart.
 - A router that crashes is down, and when it restarts it has no routes.
+
+Here and below, "safe" means better than the router's record. It's proved that records are strict
+enough to keep loops out. That they're no stricter than "Accepting" says is only tested.
 
 **Advertising and asking** (src/router.stet)
 
@@ -158,15 +163,14 @@ absence of loops doesn't take that on trust.
   drops their offers. It tells those that it still hears all its routes, sends the others an empty
   update, and sets the timer for 4 seconds. A message that changes what it advertises, or whom it
   hears, brings the timer to within 100 ms.
-- After its timer fires, it has a route as cheap as any offer, safe or not. Or else, in the last 2
-  seconds, it has sent a request to a neighbor with the cheapest offer, for a number that would make
-  that offer safe.
+- If its timer leaves it without a route as cheap as its cheapest offer, it asks a neighbor with
+  that offer for a number that would make it safe, unless it did so in the last 2 seconds.
 - When a neighbor's request arrives, the destination raises its number to the one that's asked for,
   unless it's that high already. A router that has the number sets its timer to within 100 ms. One
-  whose route is older passes the request to its next hop, unless it asked that hop for as much in
-  the last 2 seconds. One with no route needn't do anything.
-- It sends a neighbor no request if it has asked that neighbor for as much in the last 2 seconds,
-  unless it has restarted since.
+  whose route is older passes the request to its next hop, unless the next rule forbids it. One with
+  no route needn't do anything.
+- Once it has asked a neighbor for a destination's number, it doesn't ask that neighbor for the same
+  number or a lower one for 2 seconds, unless it restarts.
 
 Each of those is about one step of one router. That the steps add up to an answer is only tested.
 
@@ -176,8 +180,8 @@ A network is *at rest* if no update would be news, no router has an offer from a
 or from a crashed router, and none needs a fresher number. In any network at rest:
 
 - Connected routers have routes to each other, and no path is cheaper.
-- Following next hops delivers a packet, over working links whose costs add up to exactly the
-  route's cost.
+- Following next hops leads to the destination, over running routers and links that haven't failed.
+  Those links' costs add up to exactly the route's cost.
 - Nobody has a route to a router that it's cut off from.
 
 `settle` checks on every call that the network is at rest, so these hold whenever it succeeds. That
@@ -195,8 +199,9 @@ a network does come to rest is only tested.
 - Given each change of a flow's state, its figures are exact to the microsecond: its time in each
   state, its number of outages, its longest, and when the first of that length began. Finding which
   state a flow is in, and when that changes, is only tested.
-- An expectation is missed just when a flow that it covers has a longest outage above the limit, and
-  no flow that it covers has a longer one than the "worst".
+- Given those figures and a limit, an expectation is missed if a flow that it covers had a longer
+  outage than the limit, and is met otherwise. The "worst" flow has the longest outage of them all.
+  That `expect` is given your limit, and each flow's own figures up to now, is only tested.
 - Availability is never rounded up to 100.00%. Adding up the flows for it is only tested.
 - `watch`, `outages` and `expect` change nothing in the simulator but the measurements, and nor does
   the measuring that's done as the clock moves. That the rest of the simulator takes no notice of
@@ -216,9 +221,10 @@ that connected routers reach each other, and that none has a route to one that i
 - That without `settle`, while some directions lose everything, routers end up with the cheapest
   paths over the links that work both ways, and no other routes. That's tested in the same way.
 - That the simulator fires timers and delivers messages when it should, and that it carries out each
-  command: failing links, crashing and restarting routers, and losing, delaying and repeating
-  messages.
-- How ties are broken.
+  command: failing links, crashing and restarting routers, losing, delaying and repeating messages,
+  settling, watching and checking expectations.
+- How ties are broken. Only safe offers take part, so an equal one across a free link can be passed
+  over even if its link was declared first.
 - That a trace never repeats a route because only its depth has changed.
 - That a scenario with no free link gives the output that it gave before they were allowed.
   test/same_runs.sh keeps the checksums of five full traces.
