@@ -52,3 +52,56 @@ README.md or NOTES.md allows each of these, but they could hurt a user. A `;` st
    `settle; lose 20%; repeat 20%; delay 0s..5s; chaos 2m; settle; heal; settle` took 85 seconds and
    10.0 million events at cost 0, against 21 seconds and 3.5 million at cost 1. I stopped it for 200
    at cost 0 after nine minutes, so I haven't seen that run end.
+
+## 2027-01-06, of 772fe8b (a second look)
+
+**One bug found.** The first review mostly checked routes after `settle`, which switches the message
+faults off. This one looked at the messages, and at long runs with the faults left on.
+
+### Bug: with a range of delays, a network in which nothing is broken doesn't recover
+
+Take a ring of 20 routers, in which nothing fails and no message is lost:
+
+    { for i in $(seq 0 19); do echo "link $i $(( (i + 1) % 20 ))"; done
+      printf '%s\n' 'delay 0s..5s' 'run 1h' watch 'run 10m' outages 'routes 0'; } | ./mesh
+
+**The right answer** is "0 of 380 flows, 100.00% available". SPEC.md lets a router have no route
+"for a while", but here nothing has changed for an hour. It's the answer that the program gives if
+every message takes the longest time (`delay 5s`), or if `settle` comes before the same `delay`.
+
+**The program said** "380 of 380 flows, 36.60% available". From 11 to 0 there was no route for 584
+of the 600 seconds. Router 0 had 9 of its 19 routes, with sequence numbers of about 270. After
+`run 24h` it was still 35.97%. Seeds 1 to 5 gave 36% to 40%. The report is true: a replay of the
+route trace agrees, and in those ten minutes no message was lost and no neighbor was dropped.
+
+- One restart sets it off in a settled ring. With `settle` before the `delay`, and `restart 0` after
+  it, the ring is 42.98% available an hour later. Failing one link for a minute gives 43.22%.
+- A larger network needs less. A 10 by 10 grid with `delay 0s..1s` is 63.05% available after 20
+  minutes. A ring of 8 and a 4 by 4 grid did recover from a failed link under `delay 0s..5s`.
+- It turns seconds of work into minutes. README.md says that a hundred routers take seconds, but
+  that 10 by 10 grid took 228 seconds and 35 million events for `delay 0s..5s` and `run 1h`. With
+  `delay 5s`, or with `settle` first, it took 2 seconds and 0.4 million.
+
+No loop forms, and `settle` ends it, so nothing that's proved is broken. NOTES.md's rules 5 and 9
+don't cover it either, since neither applies while messages are delayed. I count it as a bug because
+the rules are meant to cope with stale messages, and no owner would want this of them.
+
+### What else I tried, and found right
+
+- 10,000 random scenarios of up to 8 routers, against a model of the whole simulator in Python. All
+  4.8 million lines of `trace messages`, `path` and `settle` agreed. They had fixed delays in one
+  direction, total loss and repeats, times within a microsecond of each timer, and routers with
+  names such as `all`, `link` and `5%`. I wrote the model after reading the code, so it could find
+  slips, but not a poor rule.
+- The shares that `lose` and `repeat` give at 1%, 20% and 99%, and the ends and mean of a range of
+  delays, over 100 hours each.
+- That `chaos` breaks the same things with and without message faults, for 100 seeds.
+- 1,000 hours of chaos on 3 routers and 24 hours on 36, both watched, and `delay 1000h`. None took
+  more than 13 MB or 9 seconds.
+- Extreme and repeated seeds, two files, a folder, an empty path, and closed input and output.
+
+### For the owner to decide
+
+1. **Should many short `chaos` commands break more than one long one?** Each makes a pick at its
+   start, so splitting one up to look at routes in between changes the experiment. On that ring,
+   `chaos 1m` made 7 failures and crashes, and 600 lines of `chaos 100ms` made 123.
