@@ -22,7 +22,9 @@ None.
     give the same routes, messages and count of events.
 12. A run that missed an expectation never exits with 0.
 13. After `settle`, each route's cost is exactly the sum of the costs of the links on its path.
-14. A scenario that ran before a link could cost 0 gives exactly the output that it gave then.
+14. A scenario keeps exactly its output from one version to the next, if it has at most one `chaos`
+    and no message overtakes an earlier one on its link. The exceptions are the refusals of a soft
+    hyphen and of a line break inside a comment, and the words of `outages` about flows cut off.
 
 ## Other rules that a user would notice
 - The whole scenario is read first, so a mistake on any line means that nothing runs.

@@ -226,8 +226,8 @@ that connected routers reach each other, and that none has a route to one that i
 - How ties are broken. Only safe offers take part, so an equal one across a free link can be passed
   over even if its link was declared first.
 - That a trace never repeats a route because only its depth has changed.
-- That a scenario with no free link gives the output that it gave before they were allowed.
-  test/same_runs.sh keeps the checksums of five full traces.
+- That a scenario keeps its output from one version to the next, if it has at most one `chaos` and
+  no message overtakes another on its link. test/same_runs.sh keeps the checksums of five full traces.
 - Where `path` says that a packet stops.
 - That each flow's state is the one that `path` gives. Random networks are put through random
   faults, and the figures compared with asking `path` about every flow between every two events.
