@@ -983,3 +983,45 @@ test "a route isn't traced again when its next hop finds another as cheap" with 
     expect trace.count("Y reaches T") == 0
   })
 }
+
+fn ring_of_twenty() -> Text {
+  List.filled_by(20, id => "link {id} {(id + 1) % 20}\n").join("")
+}
+
+test "a ring in which nothing is broken recovers under uneven delays" with scenarios {
+  start = each("delay 0s..5s\n", "settle\ndelay 0s..5s\nrestart 0\n")
+  with_tool(() => {
+    run = run_command("", input: ring_of_twenty() + start + "run 10m\nwatch\nrun 10m\noutages")
+    expect run.exit_code == 0 and run.stdout.contains(": 0 of 380 flows, 100.00% available\n")
+  })
+}
+
+test "a restarted router is heard as soon as its first update arrives" with scenarios {
+  commands = "settle\ndelay 3s\nrun 1m\ntrace routes\nrestart B\nrun 20s\npath A C\n"
+  expected = """
+    [22.230s] settled in 0.230s: 3 pairs connected and reachable, 0 cut off
+    [82.230s] B crashes
+    [82.230s] B has no route to A
+    [82.230s] B has no route to C
+    [82.230s] B restarts
+    [83.340s] B reaches A via A (cost 1, seqno 0)
+    [83.340s] B reaches C via C (cost 1, seqno 0)
+    [85.240s] A has no route to B
+    [85.240s] A reaches C via C (cost 5, seqno 0)
+    [85.240s] C reaches A via A (cost 5, seqno 0)
+    [85.240s] C has no route to B
+    [86.450s] A reaches B via B (cost 1, seqno 0)
+    [86.450s] A reaches C via B (cost 2, seqno 0)
+    [86.450s] C reaches A via B (cost 2, seqno 0)
+    [86.450s] C reaches B via B (cost 1, seqno 0)
+    [94.450s] A reaches B via B (cost 1, seqno 1)
+    [94.450s] C reaches B via B (cost 1, seqno 1)
+    [102.230s] A -> B -> C: delivered
+    [102.230s] no loops in 271 events
+
+    """
+
+  with_tool(() => {
+    expect run_command("", input: triangle + commands) == CommandResult { stdout: expected }
+  })
+}
