@@ -158,3 +158,31 @@ test "next hops never form a loop, in whatever order things happen" (seed: u32) 
     expect not network.has_loop()
   }
 }
+
+test "a router goes by the newest update that has reached it, whatever the order" (seed: u32) {
+  var network = settled_kite(), rng = random.new(seed)
+
+  // Router 0's updates for 1, oldest first. It restarts now and then, and its clock is no guide.
+  var sent = List<PacketId>()
+  for _ in 0..12 {
+    now = rng.below(60) * 1s
+    if rng.chance(0.3) { network.crash(0) }
+    network.boot(0, now)
+    if rng.chance(0.7) {
+      network.speak(if rng.chance(0.7) { 1 } else { 3 }, now)
+    }
+
+    sent.push(network.wake(0, now)[0])
+  }
+
+  var shuffled = copy network, newest = 0
+  for _ in 0..20 {
+    at = rng.below(sent.size)
+    newest = max(newest, at)
+    _ = shuffled.deliver(shuffled.repeat(sent[at]), 1m)
+
+    var direct = copy network
+    _ = direct.deliver(sent[newest], 1m)
+    expect shuffled.route(1, 0) == direct.route(1, 0)
+  }
+}

@@ -192,13 +192,13 @@ fn cheapest_costs(wires: [Wire], is_running: [Bool]) -> Map<(Int, Int), Int> {
 }
 
 // Costs are often equal, so that there are ties, and sometimes far apart.
-fn random_wires(size: Size, edit rng: Rng) -> List<Wire> {
+fn random_wires(size: Size, edit rng: Rng, shortcut_chance: F64 = 0.3) -> List<Wire> {
   costs = each_mix_with_free([1, 1, 1, 2, 3, 40, 0xffff_ffff])
   var wires = List<Wire>()
   for a in 0..size {
     for b in 0..a {
       cost = costs[rng.below(costs.size)]
-      if b == a - 1 or rng.chance(0.3) { wires.push(Wire { a, b, cost }) }
+      if b == a - 1 or rng.chance(shortcut_chance) { wires.push(Wire { a, b, cost }) }
     }
   }
 
@@ -296,4 +296,38 @@ test "with no settling, routes end up as the cheapest over links that work both 
     expect_cheapest_paths(simulator, wires, is_running)
     expect would_be_at_rest(simulator, unusable)
   }
+}
+
+test "routes become the cheapest and stay so, while messages are late or repeated" (seed: u32) {
+  var rng = random.new(seed)
+  size = 2 + rng.below(14)  // It takes long paths for old news to keep going round.
+  var wires = random_wires(size, edit rng, 0.05), is_running = List.filled(size, true)
+  var simulator =
+    Simulator.new(topology_of(size, wires.map(wire => (wire.a, wire.b, wire.cost))), seed)
+  for wire in wires {
+    for (from, to) in [(wire.a, wire.b), (wire.b, wire.a)] {
+      longest = [1s, 5s, 8s, 8s][rng.below(4)]
+      shortest = [0s, 0s, longest / 2, longest][rng.below(4)]
+      simulator.set_fault(:delay(Delay { shortest, longest }), from, to)
+      simulator.set_fault(:repeat(rng.below(101)), from, to)
+    }
+  }
+
+  for _ in 0..rng.below(8) {
+    simulator.run_for([0s, 50ms, 1s, 30s][rng.below(4)])
+    if rng.chance(0.3) {
+      edit wire = wires[rng.below(wires.size)]
+      wire.is_up = not wire.is_up
+      simulator.set_link(wire.a, wire.b, wire.is_up)
+    } else {
+      id = rng.below(size)
+      is_running[id] = rng.chance(0.8)
+      if is_running[id] { simulator.restart(id) } else { simulator.crash(id) }
+    }
+  }
+
+  deadline = simulator.now + 10m
+  simulator.run_for(11m)
+  expect simulator.last_activity <= deadline and simulator.is_at_rest()
+  expect_cheapest_paths(simulator, wires, is_running)
 }
