@@ -1,7 +1,12 @@
 # Notes
 
 ## Open questions
-None.
+**Can the ten minutes of rule 15 be allowed to grow with the length of the paths?** On the grid, free
+links can make a cheapest path of 99 hops: make every row free, and join the rows by free links at
+alternate ends. Under `delay 8s`, news needs 13 minutes just to cross it, whatever the routers do.
+After a restart in the middle it takes 22 minutes, or 11 under `delay 0s..8s`. Of 2,500 random runs
+on the ring and the grid, one took over ten minutes: 12, on a mostly free grid that `chaos` had left
+damaged, under `delay 8s`. A fixed delay reorders nothing, so rule 14 forbids speeding those runs up.
 
 ## Rules that must always hold
 1. Following next hops never leads in a circle, not even for an instant, whatever fails and however
@@ -25,6 +30,10 @@ None.
 14. A scenario keeps exactly its output from one version to the next, if it has at most one `chaos`
     and no message overtakes an earlier one on its link. The exceptions are the refusals of a soft
     hyphen and of a line break inside a comment, and the words of `outages` about flows cut off.
+15. Once nothing more fails or restarts, and messages are only repeated or delayed by up to 8
+    seconds, routes become the cheapest and stop changing, without `settle`. On a ring of 20 and a
+    10 by 10 grid, with or without free links, that takes at most ten minutes (but see above).
+16. A restarted router's first update is never taken for an old one, and routers share no clock.
 
 ## Other rules that a user would notice
 - The whole scenario is read first, so a mistake on any line means that nothing runs.
@@ -43,6 +52,7 @@ None.
   sent afterward. Percentages are whole numbers. Each copy of a repeated message has its own delay.
 - A message is lost if its link is down when it leaves or arrives, or its receiver is down when it
   arrives. So a delayed one can outlive an outage or a restart.
+- An update that was overtaken is traced as delivered and counted, though its offers are ignored.
 - `restart` crashes a running router first. Failing a failed link, restoring a working one and
   crashing a crashed router change nothing, and aren't traced or counted.
 - A router that has just started hears nobody, so its first updates withdraw all that it offered.

@@ -115,6 +115,11 @@ They follow the idea of Babel (RFC 8966), and are in src/safety.stet, routes.ste
   drops that neighbor as silent, or crashes. Requests don't count. The other neighbors get every
   update too, but theirs offers nothing, and is traced as "A tells B it doesn't hear B". So neither
   end goes on using a link that works only one way.
+- **Ordering.** Each update has a *stamp*: how many times its sender has started, and then how many
+  rounds of updates it has sent since. That needs no clock, and the first update after a restart is
+  later than all before it. A router ignores an update's offers if it has had a later one from that
+  neighbor, even one that it has since dropped. The update still counts for hearing. Stamps are
+  never printed.
 - **Accepting.** For each destination, a router keeps a *record*: the best route that it has ever
   had. A higher number is better, then a lower cost, and then a lower depth. An advertisement is
   *safe* only if it's strictly better than the record, and the router takes the cheapest safe one.
@@ -128,8 +133,9 @@ They follow the idea of Babel (RFC 8966), and are in src/safety.stet, routes.ste
   the destination raises its own. It's repeated while it's needed, to any one neighbor at most every
   2 seconds.
 - **Noticing failures.** A neighbor and its offers are dropped after 14 to 18 seconds of silence.
-- **Crashing.** Only the records survive, including the router's own number. They're saved before
-  anything that depends on them is sent, and the simulated disk never loses them.
+- **Crashing.** Two things survive: the records, including the router's own number, and the count of
+  its starts. They're saved before anything that depends on them is sent, and the simulated disk
+  never loses them. Its neighbors' stamps are forgotten.
 
 ## How sure it is
 
@@ -137,7 +143,7 @@ They follow the idea of Babel (RFC 8966), and are in src/safety.stet, routes.ste
 
 These hold for any network, with or without free links, and any order of timers, crashes, restarts,
 and delivered, lost and repeated messages. They take it that routers don't lie, messages aren't
-corrupted and saved records aren't lost. They're about calls that return: that nothing panics or
+corrupted and what's saved isn't lost. They're about calls that return: that nothing panics or
 runs forever is only tested.
 
 The proofs don't reach from your scenario to the output. That each line is read and carried out as
@@ -156,7 +162,10 @@ enough to keep loops out. That they're no stricter than "Accepting" says is only
 **Advertising and asking** (src/router.stet)
 
 - A router always has the cheapest safe route that it's offered. A neighbor's update replaces that
-  neighbor's offers, and no other message changes them or ends its silence.
+  neighbor's offers, unless one with a later stamp has arrived since the router started. No other
+  message changes them or ends its silence.
+- Each round of its updates has a later stamp than the last, even if it has restarted in between.
+  That two stamps are compared as "Ordering" says is only tested.
 - It starts out hearing nobody. It hears a neighbor once that neighbor's update arrives, and no
   other message makes it start or stop. It offers nothing to a neighbor that it doesn't hear.
 - When its timer fires, it stops hearing the neighbors that have been silent for 14 seconds, and
@@ -220,6 +229,10 @@ that connected routers reach each other, and that none has a route to one that i
   and their routes compared with Floyd-Warshall's.
 - That without `settle`, while some directions lose everything, routers end up with the cheapest
   paths over the links that work both ways, and no other routes. That's tested in the same way.
+- That without `settle`, while messages are only repeated or delayed by up to 8 seconds, routes
+  become the cheapest and stop changing. That's tested in the same way, and test/uneven_delays.sh
+  gives a ring of 20 and a 10 by 10 grid ten minutes for it, with and without free links. It can take
+  longer where free links or failures make paths of many hops (NOTES.md).
 - That the simulator fires timers and delivers messages when it should, and that it carries out each
   command: failing links, crashing and restarting routers, losing, delaying and repeating messages,
   settling, watching and checking expectations.

@@ -247,8 +247,8 @@ test "a seed gives the run that it always has" with scenarios {
   commands = "lose 30%\nrepeat 30%\ndelay 0s..5s\nchaos 5m\nheal\nsettle"
   expected = """
     [300.000s] chaos ends after 12 link failures and 13 crashes; still down: B
-    [325.493s] settled in 1.497s: 3 pairs connected and reachable, 0 cut off
-    [325.493s] no loops in 712 events
+    [326.051s] settled in 0.230s: 3 pairs connected and reachable, 0 cut off
+    [326.051s] no loops in 630 events
 
     """
 

@@ -3,13 +3,13 @@
 // in any order and with any clock.
 part at_rest
 
-import ./router { Link, Packet, Router }
-import ./routes { Route, RouterId }
+import ./router { Link, Packet, Router, Saved }
+import ./routes { Route, RouterId, Stamp }
 import ./safety { Advert, is_safe }
 
 pub type PacketId = Int
 
-type Node = running(Router) | crashed(records: List<Advert?>)
+type Node = running(Router) | crashed(Saved)
 
 pub type Network {
   pub readonly links: List<List<Link>>,  // By router.
@@ -21,7 +21,7 @@ pub type Network {
     match node {
       :running(router) =>
         router.id == id and router.entries.size == @nodes.size and router.has_links(@links[id])
-      :crashed(records) => records.size == @nodes.size
+      :crashed(saved) => saved.records.size == @nodes.size
     }
   }
   // Nothing that a router has heard, or has yet to hear, beats the record of the one that said it.
@@ -32,11 +32,23 @@ pub type Network {
   claim every id, _ in @in_flight { id < @next_packet }
   // What was unsafe for a router stays unsafe, through crashes, restarts and everything else.
   claim every method { keeps_refusing(old @nodes, @nodes) }
+  // Nor does anything set a router's stamps back, which would make its news look old.
+  claim every method {
+    every id, node in @nodes { not node.stamp().is_before((old @nodes)[id].stamp()) }
+  }
+
+// The router's next update will have a later stamp than this.
+spec fn Node.stamp(self) -> Stamp {
+  match self {
+    :running(router) => router.stamp
+    :crashed(saved) => Stamp { start: saved.starts }
+  }
+}
 
 spec fn record_of(nodes: [Node], id: RouterId, destination: RouterId) -> Advert? {
   match try nodes.get(id) {
     :running(router) => (try router.entries.get(destination)).record
-    :crashed(records) => try records.get(destination)
+    :crashed(saved) => try saved.records.get(destination)
   }
 }
 
@@ -121,7 +133,7 @@ spec fn changes_only(id: RouterId, before: [Node], after: [Node]) -> Bool {
 
 // Every router starts out switched off, with nothing saved.
 pub fn Network.new(take links: List<List<Link>>) -> Network {
-  nothing_saved: List<Advert?> = List.filled(links.size, none)
+  nothing_saved = Saved { records: List.filled(links.size, none) }
   Network { nodes: List.filled(links.size, Node.crashed(nothing_saved)), links }
 }
 
@@ -143,13 +155,13 @@ pub fn Network.packet(self, id: PacketId) -> read Packet {
   @in_flight.get(id) else panic("the packet is still in flight")
 }
 
-// A router saves its records within each step, before its packets leave. So a crash in the middle
+// A router saves what it must within each step, before its packets leave. So a crash in the middle
 // of a step is like one just before or just after it, with some packets lost.
 pub fn Network.crash(edit self, id: RouterId) {
   claim changes_only(id, old @nodes, @nodes)
   claim not @is_up(id)
 
-  if @nodes[id] is :running(router) { @nodes[id] = :crashed(router.records()) }
+  if @nodes[id] is :running(router) { @nodes[id] = :crashed(router.saved()) }
 }
 
 // Starts a router if it's down.
@@ -158,8 +170,8 @@ pub fn Network.boot(edit self, id: RouterId, now: Duration) {
   claim @is_up(id)
   claim (old self).is_up(id) or every destination: RouterId { @route(id, destination) is none }
 
-  if @nodes[id] is :crashed(records) {
-    @nodes[id] = :running(Router.boot(id, @links[id], records, now))
+  if @nodes[id] is :crashed(saved) {
+    @nodes[id] = :running(Router.boot(id, @links[id], saved, now))
   }
 }
 

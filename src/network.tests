@@ -106,7 +106,7 @@ test "a network isn't at rest while a router needs a fresher number" {
     for id in 0..4 {
       for packet in network.wake(id, now) {
         sent = copy network.packet(packet)
-        is_carried = sent.message is :update(_) and not failed.has((sent.from, sent.to))
+        is_carried = sent.message is :update(_, _) and not failed.has((sent.from, sent.to))
         if is_carried { _ = network.deliver(packet, now) } else { network.lose(packet) }
       }
     }

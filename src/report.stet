@@ -136,8 +136,8 @@ fn packet(packet: Packet, names: [Text]) -> Text {
   match packet.message {
     :request(request) =>
       "{from} asks {to} for seqno {request.seqno} of {names[request.destination]}"
-    :update(adverts) if adverts.is_empty() => "{from} tells {to} it doesn't hear {to}"
-    :update(adverts) => {
+    :update(adverts, _) if adverts.is_empty() => "{from} tells {to} it doesn't hear {to}"
+    :update(adverts, _) => {
       var offers = List<Text>()
       for destination, item in adverts {
         if item is some(offer) { offers.push("{names[destination]} {advert(offer)}") }

@@ -1,9 +1,9 @@
 // The rules that one router follows. It has no clock, disk or radio of its own: the caller passes
-// in the time, and after each call has to save `records()` before it sends what was returned.
-import ./routes { Adverts, Entry, Neighbor, RouterId, is_as_strict }
+// in the time, and after each call has to save `saved()` before it sends what was returned.
+import ./routes { Adverts, Entry, Neighbor, RouterId, Stamp, is_as_strict }
 import ./safety { Advert, LinkCost, Seqno, improved, is_safe }
 
-// Every neighbor gets an update at least this often, which makes up for lost and stale ones.
+// Every neighbor gets an update at least this often, which makes up for lost ones.
 pub const update_interval = 4s
 
 // News goes out this soon. Waiting lets one update carry a burst of changes, so that repeated and
@@ -25,12 +25,12 @@ pub data Request { destination: RouterId, seqno: Seqno }
 
 // An update has an item for every destination, which is none if the sender has no route to it. If
 // the sender doesn't hear the receiver, it has no items, so a one-way link is used by neither end.
-pub type Message = update(Adverts) | request(Request)
+pub type Message = update(Adverts, Stamp) | request(Request)
 
 pub data Packet { from: RouterId, to: RouterId, message: Message }
 
 pub spec fn Packet.offers(self, destination: RouterId, advert: Advert) -> Bool {
-  @message is :update(adverts) and destination < adverts.size and adverts[destination] == advert
+  @message is :update(adverts, _) and destination < adverts.size and adverts[destination] == advert
 }
 
 pub spec fn Packet.asks(self, neighbor: RouterId, destination: RouterId, seqno: Seqno) -> Bool {
@@ -40,16 +40,24 @@ pub spec fn Packet.asks(self, neighbor: RouterId, destination: RouterId, seqno: 
     and request.seqno == seqno
 }
 
+spec fn Packet.is_stamped(self, expected: Stamp) -> Bool {
+  if @message is :update(_, stamp) { stamp == expected } else { true }
+}
+
 // A note of the latest request that was sent, by neighbor and destination.
 type Asked = Map<(RouterId, RouterId), Note>
 
 type Note { seqno: Seqno, at: Duration }
+
+// All that survives a crash: a record for each destination, and how often the router has started.
+pub data Saved { records: List<Advert?>, starts: Int = 0 }
 
 pub type Router {
   pub readonly id: RouterId,
   pub readonly neighbors: List<Neighbor>,
   pub readonly entries: List<Entry>,  // By destination. The router's own has its number, at cost 0.
   pub readonly wake_at: Duration,
+  pub readonly stamp: Stamp,  // That of the last updates that it sent.
   asked: Asked = Map(),
 }
   claim @id < @entries.size and @entries[@id].route is none
@@ -66,6 +74,12 @@ pub type Router {
   }
   // Its links never change.
   claim every method { has_same_links(old @neighbors, @neighbors) }
+  // Neither its own stamp nor the one that it has from any neighbor ever goes back.
+  claim every method {
+    not @stamp.is_before(old @stamp) and every at, neighbor in @neighbors {
+      not neighbor.stamp.is_before((old @neighbors)[at].stamp)
+    }
+  }
   // Records never get worse.
   claim every method {
     @id == old @id and @entries.size == old @entries.size and every destination, entry in @entries {
@@ -107,29 +121,31 @@ pub spec fn Router.stands_behind(self, packet: Packet) -> Bool {
   }
 }
 
-// Starts a router from the records that it saved, one for each destination. They're all that
-// survives a crash, and the first time they're all none.
-pub fn Router.boot(id: RouterId, links: [Link], records: [Advert?], now: Duration) -> Router {
-  require id < records.size
-  claim result.id == id and result.entries.size == records.size
+// Starts a router from what it saved. The first time, its records are all none.
+pub fn Router.boot(id: RouterId, links: [Link], saved: Saved, now: Duration) -> Router {
+  require id < saved.records.size
+  claim result.id == id and result.entries.size == saved.records.size
   claim every destination, entry in result.entries {
-    is_as_strict(entry.record, records[destination])
+    is_as_strict(entry.record, saved.records[destination])
   }
 
   claim every neighbor in result.neighbors {
-    neighbor.heard_at is none and neighbor.adverts.is_empty()
+    neighbor.heard_at is none and neighbor.adverts.is_empty() and neighbor.stamp == Stamp {}
   }
 
+  claim result.stamp == Stamp { start: saved.starts }
   claim result.asked.is_empty()
   claim result.has_links(links)
 
-  var entries = records.map(record => Entry.without_route(record))
-  entries[id] = Entry.without_route(Advert { seqno: records[id]?.seqno else 0, cost: 0 })
+  var entries = saved.records.map(record => Entry.without_route(record))
+  entries[id] = Entry.without_route(Advert { seqno: saved.records[id]?.seqno else 0, cost: 0 })
   neighbors = links.map(link => Neighbor { id: link.neighbor, link_cost: link.cost })
-  Router { id, neighbors, entries, wake_at: now }
+  Router { id, neighbors, entries, wake_at: now, stamp: Stamp { start: saved.starts } }
 }
 
-pub fn Router.records(self) -> List<Advert?> { @entries.map(entry => entry.record) }
+pub fn Router.saved(self) -> Saved {
+  Saved { records: @entries.map(entry => entry.record), starts: @stamp.start + 1 }
+}
 
 // Handles a packet, and returns those to send. One that isn't from a neighbor is ignored.
 pub fn Router.receive(edit self, packet: Packet, now: Duration) -> List<Packet> {
@@ -143,16 +159,23 @@ pub fn Router.receive(edit self, packet: Packet, now: Duration) -> List<Packet> 
     }
   }
 
-  // A neighbor's update replaces its offers, and the router now hears that neighbor.
-  claim if packet.message is :update(adverts) and (old self).has_neighbor(packet.from) {
-    any neighbor in @neighbors {
-      neighbor.id == packet.from and neighbor.adverts == adverts and neighbor.heard_at == now
+  // It now hears the sender of an update, and takes the offers unless it has had later ones.
+  claim if packet.message is :update(adverts, stamp) and (old self).has_neighbor(packet.from) {
+    any at, before in old @neighbors {
+      heard = Neighbor { ..before, heard_at: now }
+      before.id == packet.from
+        and @neighbors[at]
+          == if stamp.is_before(before.stamp) {
+            heard
+          } else {
+            Neighbor { ..heard, adverts, stamp }
+          }
     }
   }
 
   // Nothing else changes a neighbor's offers, or when it was last heard.
   claim @neighbors.size == old @neighbors.size and every at, before in old @neighbors {
-    @neighbors[at] == before or (before.id == packet.from and packet.message is :update(_))
+    @neighbors[at] == before or (before.id == packet.from and packet.message is :update(_, _))
   }
 
   // No packet puts the next update off, and news brings it forward.
@@ -176,8 +199,8 @@ pub fn Router.receive(edit self, packet: Packet, now: Duration) -> List<Packet> 
 
   sender = @neighbors.find_where(neighbor => neighbor.id == packet.from) else return []
   match packet.message {
-    :update(adverts) => {
-      @accept_update(sender, adverts, now)
+    :update(adverts, stamp) => {
+      @accept_update(sender, adverts, stamp, now)
       []
     }
     :request(request) => @answer(request, now)
@@ -206,13 +229,18 @@ pub fn Router.wake(edit self, now: Duration) -> List<Packet> {
   claim every neighbor in @neighbors { @updates_neighbor(neighbor, result) }
   claim @wake_at == now + 4s
 
+  // They have a later stamp than any that it has sent before.
+  claim (old @stamp).is_before(@stamp) and every packet in result { packet.is_stamped(@stamp) }
+
   // Nothing is offered to a neighbor that it doesn't hear, even one that it has only just dropped.
   claim every packet in result { @offers_only_if_heard(packet) }
 
   // It stops hearing just those neighbors that have been silent for 14 seconds.
   claim @neighbors.size == old @neighbors.size and every at, before in old @neighbors {
     if before.heard_at is some(heard_at) and now - heard_at >= 14s {
-      @neighbors[at].heard_at is none and @neighbors[at].adverts.is_empty()
+      @neighbors[at].heard_at is none
+        and @neighbors[at].adverts.is_empty()
+        and @neighbors[at].stamp == before.stamp
     } else {
       @neighbors[at] == before
     }
@@ -227,6 +255,7 @@ pub fn Router.wake(edit self, now: Duration) -> List<Packet> {
 
   _ = choose_routes(edit @entries, @neighbors, @id, sender: none)
   @wake_at = now + update_interval
+  @stamp.round += 1
   updates = @updates()
   updates + @requests(now)
 }
@@ -240,7 +269,7 @@ spec fn Router.hears(self, id: RouterId) -> Bool {
 }
 
 spec fn Router.offers_only_if_heard(self, packet: Packet) -> Bool {
-  if packet.message is :update(adverts) { adverts.is_empty() or @hears(packet.to) } else { true }
+  if packet.message is :update(adverts, _) { adverts.is_empty() or @hears(packet.to) } else { true }
 }
 
 spec fn Router.own_seqno(self) -> Seqno { @advertises(@id)?.seqno else 0 }
@@ -320,7 +349,7 @@ spec fn asked_at(asked: Asked, neighbor: RouterId, request: Request) -> Duration
 spec fn Router.updates_neighbor(self, neighbor: Neighbor, packets: [Packet]) -> Bool {
   any packet in packets {
     packet.to == neighbor.id
-      and packet.message is :update(adverts)
+      and packet.message is :update(adverts, _)
       and adverts.size == (if neighbor.heard_at is none { 0 } else { @entries.size })
       and every destination, advert in adverts { advert == @advertises(destination) }
   }
@@ -328,12 +357,13 @@ spec fn Router.updates_neighbor(self, neighbor: Neighbor, packets: [Packet]) -> 
 
 fn Router.updates(self) -> List<Packet> {
   claim every packet in result { @stands_behind(packet) and @offers_only_if_heard(packet) }
+  claim every packet in result { packet.is_stamped(@stamp) }
   claim every neighbor in @neighbors { @updates_neighbor(neighbor, result) }
 
   adverts = Frozen.of(List.filled_by(@entries.size, destination => @advert(destination)))
   @neighbors.map(neighbor => {
     told: Adverts = if neighbor.heard_at is none { Frozen.of([]) } else { adverts }
-    Packet { from: @id, to: neighbor.id, message: :update(told) }
+    Packet { from: @id, to: neighbor.id, message: :update(told, @stamp) }
   })
 }
 
@@ -380,10 +410,14 @@ pub fn Router.advert(self, destination: RouterId) -> Advert? {
   if destination == @id { entry.record } else { entry.route?.advert }
 }
 
-// A late update may replace a newer one. That's safe, and the next update puts it right.
-fn Router.accept_update(edit self, sender: Size, adverts: Adverts, now: Duration) {
+// An update that was overtaken only shows that its sender can be heard. Its offers could take away
+// a good route, and asking for a fresher number would then make more news to arrive out of order.
+fn Router.accept_update(edit self, sender: Size, adverts: Adverts, stamp: Stamp, now: Duration) {
   if @neighbors[sender].heard_at is none { @wake_soon(now) }
   @neighbors[sender].heard_at = now
+  if stamp.is_before(@neighbors[sender].stamp) { return }
+
+  @neighbors[sender].stamp = stamp
   @neighbors[sender].adverts = adverts
   if choose_routes(edit @entries, @neighbors, @id, sender) { @wake_soon(now) }
 }

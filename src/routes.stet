@@ -7,11 +7,18 @@ pub type RouterId = Size
 // An update's items, by destination. One list is shared by all who are sent it, or have heard it.
 pub type Adverts = Frozen<List<Advert?>>
 
+// Orders one router's updates, with no clock: which of its starts this is, from 0, and which round
+// of updates since then. So the first update after a restart is later than all before it.
+pub data Stamp { start: Int = 0, round: Int = 0 }
+
+pub fn Stamp.is_before(self, other: Stamp) -> Bool { (@start, @round) < (other.start, other.round) }
+
 pub data Neighbor {
   id: RouterId,
   link_cost: LinkCost,
-  adverts: Adverts = Frozen.of([]),  // The update that arrived last.
-  heard_at: Duration? = none,        // When it arrived, or none if this neighbor isn't heard.
+  adverts: Adverts = Frozen.of([]),  // Those of the newest update that has arrived.
+  stamp: Stamp = Stamp {},           // That update's, which is kept when its offers are dropped.
+  heard_at: Duration? = none,        // When any update last arrived, or none if it isn't heard.
 }
 
 pub fn Neighbor.offer(self, destination: RouterId) -> Advert? { try @adverts.get(destination) }
