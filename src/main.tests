@@ -1025,3 +1025,27 @@ test "a restarted router is heard as soon as its first update arrives" with scen
     expect run_command("", input: triangle + commands) == CommandResult { stdout: expected }
   })
 }
+
+test "a comment doesn't hide the commands after an odd line end" with scenarios {
+  why = "looks like a line end, but the comment would hide what follows it"
+  with_tool(() => {
+    expect run_command("", input: "link A B # radio\rwatch\rrun 1s\rexpect recovery 0s\r")
+      == refusal("line 1: U+000D {why}")
+    expect run_command("", input: "link A B\nwatch\nrun 1s # warm up\u{2028}expect recovery 0s\n")
+      == refusal("line 3: U+2028 {why}")
+  })
+}
+
+test "a comment can have a Windows line end, or an odd one that hides nothing" with scenarios {
+  input =
+    "link A B # ra\u{ad}dio\r\nwatch # now\u{2028} \r\nrun 1s\r\nexpect recovery 0s # at once\r"
+  expected = """
+    [1.000s] recovery within 0.000s: missed by 2 flows, worst A to B, out for 0.120s from 0.000s
+    [1.000s] no loops in 12 events
+
+    """
+
+  with_tool(() => {
+    expect run_command("", input: input) == CommandResult { exit_code: 3, stdout: expected }
+  })
+}
