@@ -93,6 +93,32 @@ test "an unseen character is refused by its code wherever it's pasted, except in
   }
 }
 
+// What comments are drawn from. Those with a code begin a new line in some editors.
+table Piece           | written: Str     | code: Str | is_blank: Bool {
+  carriage_return     | "\r"             | "000D"    | true
+  next_line           | "\u{85}"         | "0085"    | true
+  line_separator      | "\u{2028}"       | "2028"    | true
+  paragraph_separator | "\u{2029}"       | "2029"    | true
+  spaces              | " \t\u{b}\u{c}"  | ""        | true
+  pasted_spaces       | "\u{a0}\u{3000}" | ""        | true
+  zero_width          | "\u{200b}"       | ""        | false
+  hash                | "#"              | ""        | false
+  word                | "settle"         | ""        | false
+}
+
+type Pieces = List<Piece> where it.size <= 6
+
+test "a comment is refused just if it seems to go on to another line" (pieces: Pieces) {
+  (before, line_end) = (each("", "heal "), each("", "\n", "\r\n"))
+  line = "{before}#{pieces.map(piece => piece.written).join("")}{line_end}"
+  if pieces.find_where(piece => piece.code != "") is some(at)
+      and pieces[at..].any(piece => not piece.is_blank) {
+    expect complaint(line).starts_with("3: U+{pieces[at].code} ")
+  } else {
+    expect parse(two_links + line).commands == parse(two_links + before).commands
+  }
+}
+
 test "a name can have any other character, but for a control character" {
   unseen = unseen_codes.map(code => char_with(code))
   for code in 0..=0xffff {
