@@ -44,6 +44,8 @@ damaged, under `delay 8s`. A fixed delay reorders nothing, so rule 14 forbids sp
 - Only ASCII spaces, tabs, form feeds and carriage returns separate words. Any other Unicode white
   space, and U+200B, U+2060 and U+FEFF, are refused with the line and the character's code. That's
   so in names and all other words, but not in comments, or for a leading byte order mark.
+- After an odd line end in a comment, "white space" is any that Unicode calls so.
+- A line's first refused character is reported ahead of any other mistake on that line.
 - The times in `run`, `chaos` and `delay` can add up to at most 300,000,000 hours.
 - A healthy link carries a message in 10 ms, and `delay` adds to that.
 - A range has exactly two dots. So that a slip isn't read as a fraction, write `0s..0.8s`, and not
@@ -76,6 +78,6 @@ damaged, under `delay 8s`. A fixed delay reorders nothing, so rule 14 forbids sp
 - Another `watch` forgets the outages, but not that an expectation was missed.
 - The time in `expect recovery` doesn't count toward the 300,000,000 hours.
 - With no earlier `watch`, a line that begins with `outages` or `expect` is refused for that,
-  whatever else is wrong with its words.
+  whatever else is wrong with it, apart from a refused character.
 - `outages all` is always every row. A router called `all` can still be named in `outages FROM TO`.
 - Counts have commas in sentences, and none in tables.

@@ -43,6 +43,9 @@ A scenario lists its links, and then has a command on each line. `#` begins a co
 like `250ms`, `30s` or `1h30m`, and only `run`, `chaos` and `settle` move the clock. Outside
 comments, a no-break space or a zero-width space is refused, since it would hide in a name.
 
+Lines end with LF or CR LF. In a comment, a lone carriage return, U+0085, U+2028 or U+2029 is refused
+if anything but white space follows it on that line, since the comment would hide that.
+
 | Command | What it does |
 |-|-|
 | `link A B [COST]` | Declares a two-way link and its routers. The cost is a whole number from 0 to 4,294,967,295, and is 1 unless you give one. |

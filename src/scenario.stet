@@ -62,9 +62,7 @@ const usages: List<Text> = [
 pub fn parse(text: Str) -> Scenario {
   var scenario = Scenario { topology: Topology.new(), commands: [] }
   for index, line in text.trim_prefix("\u{feff}").lines() {
-    words = line.cut('#').0.words().list()
-    if words.is_empty() { continue }
-    scenario.add(words) catch mistake {
+    scenario.add(line) catch mistake {
       fail BadLine { number: index + 1, message: mistake.message }
     }
   }
@@ -72,9 +70,13 @@ pub fn parse(text: Str) -> Scenario {
   scenario
 }
 
-fn Scenario.add(edit self, words: [Str]) {
+fn Scenario.add(edit self, line: Str) {
+  (before_comment, comment) = line.cut('#')
+  words = before_comment.words().list()
   for word in words { refuse_unseen(word) }
+  if comment is some(text) { refuse_hidden_line(text) }
   match words {
+    [] => {}
     ["link", a, b] => @add_link(a, b, 1)
     ["link", a, b, cost] => @add_link(a, b, parse_cost(cost))
     ["outages" | "expect", ..] if not @has_watch =>
@@ -94,11 +96,25 @@ fn Scenario.add(edit self, words: [Str]) {
 fn refuse_unseen(word: Str) {
   for c in word.chars {
     if c.is_space() or c is '\u{200b}' | '\u{2060}' | '\u{feff}' {
-      code = Int(c).hex(4).upper_ascii()
-      fail mistake("U+{code} is a space or an invisible character, which no word can have")
+      fail mistake("{code_of(c)} is a space or an invisible character, which no word can have")
     }
   }
 }
+
+// An editor may begin a new line at these characters, and show the rest of a comment as commands.
+fn refuse_hidden_line(comment: Str) {
+  var line_end: Char? = none
+  for c in comment.chars {
+    if line_end is none and c is '\r' | '\u{85}' | '\u{2028}' | '\u{2029}' { line_end = c }
+    if line_end is some(first) and not c.is_space() {
+      fail mistake(
+        "{code_of(first)} looks like a line end, but the comment would hide what follows it"
+      )
+    }
+  }
+}
+
+fn code_of(c: Char) -> Text { "U+{Int(c).hex(4).upper_ascii()}" }
 
 // A delay counts because `settle` waits for it.
 fn time_named(command: Command) -> Duration {
