@@ -1049,3 +1049,30 @@ test "a comment can have a Windows line end, or an odd one that hides nothing" w
     expect run_command("", input: input) == CommandResult { exit_code: 3, stdout: expected }
   })
 }
+
+test "each chaos carries on from the last, and counts only its own damage" with scenarios {
+  links = "link A B\nlink B C\nlink C D\nlink D A\n"
+  commands = "settle\nchaos 1s\nchaos 9s\nchaos 10s\nchaos 10s\nchaos 30s\n"
+  expected = """
+    [22.230s] settled in 0.230s: 6 pairs connected and reachable, 0 cut off
+    [23.230s] chaos ends after 0 link failures and 0 crashes; nothing is down
+    [32.230s] chaos ends after 0 link failures and 2 crashes; still down: C, D
+    [42.230s] chaos ends after 2 link failures and 0 crashes; still down: link B C, link C D, C, D
+    [52.230s] chaos ends after 1 link failure and 0 crashes; still down: link A B, C
+    [82.230s] chaos ends after 0 link failures and 1 crash; still down: B
+    [82.230s] no loops in 222 events
+
+    """
+
+  with_tool(() => {
+    expect run_command("", input: links + commands) == CommandResult { stdout: expected }
+  })
+}
+
+test "a minute of chaos breaks as much in 600 pieces as in one" with scenarios {
+  commands = each("chaos 1m\n", "chaos 100ms\n".repeat(600))
+  with_tool(() => {
+    trace = run_command("", input: ring_of_twenty() + "trace routes\n" + commands).stdout
+    expect trace.count(" fails\n") + trace.count(" crashes\n") == 7
+  })
+}
