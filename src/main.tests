@@ -1,5 +1,6 @@
 // These tests run the real main on a simulated machine.
 import system { FakeLog }
+import time
 import server/scenarios { CommandResult, run_command, write_file }
 import ./simulator { fail_one_way, plant_route }
 
@@ -258,8 +259,8 @@ test "a seed gives the run that it always has" with scenarios {
 }
 
 // The lines of a trace that say what chaos broke or repaired, and when.
-fn upheavals(seed: Int, faults: Str) -> List<Text> {
-  run = run_command("--seed={seed}", input: "{triangle}{faults}trace routes\nchaos 2m\n")
+fn upheavals(seed: Int, faults: Str, commands: Str = "chaos 2m") -> List<Text> {
+  run = run_command("--seed={seed}", input: "{triangle}{faults}trace routes\n{commands}")
   expect run.exit_code == 0
   endings = [" fails", " is restored", " crashes", " restarts"]
   run.stdout.lines()
@@ -1074,5 +1075,54 @@ test "a minute of chaos breaks as much in 600 pieces as in one" with scenarios {
   with_tool(() => {
     trace = run_command("", input: ring_of_twenty() + "trace routes\n" + commands).stdout
     expect trace.count(" fails\n") + trace.count(" crashes\n") == 7
+  })
+}
+
+fn time_of(line: Str) -> Duration {
+  time.parse_duration(line.cut(']').0.trim_prefix("[")) else panic("the line begins with a time")
+}
+
+// Lengths that add up to 30 seconds. Some end just as chaos does something, or just beside that.
+fn chaos_pieces(seed: u32) -> List<Duration> {
+  var rng = random.new(seed), ends: List<Duration> = [0s, 0s, 30s]
+  for _ in 0..rng.below(10) { ends.push(rng.below(30_000_000) * 1us) }
+  for line in upheavals(seed, "", "chaos 30s") {
+    ends.push(max(time_of(line) + (rng.below(3) - 1) * 1us, 0s))
+  }
+
+  ends.sort()
+  List.filled_by(ends.size - 1, at => ends[at + 1] - ends[at])
+}
+
+fn run_with_faults(seed: u32, commands: Str) -> List<Text> {
+  setup = "lose 20%\nrepeat 20%\ndelay 0s..2s\ntrace messages\nwatch\n"
+  run = run_command("--seed={seed}", input: "{triangle}{setup}{commands}routes\noutages all")
+  expect run.exit_code == 0
+  run.stdout.lines().filter(line => not line.contains("] chaos ends ")).map(line => "{line}")
+}
+
+test "splitting a chaos changes no failure, repair, message or route" (seed: u32) with scenarios {
+  with_tool(() => {
+    split = chaos_pieces(seed).map(piece => "chaos {piece.micros()}us\n").join("")
+    expect run_with_faults(seed, split) == run_with_faults(seed, "chaos 30s\n")
+  })
+}
+
+test "time between one chaos and the next only puts off what's to come" (seed: u32) with scenarios {
+  with_tool(() => {
+    whole = upheavals(seed, "", "chaos 30s")
+    var commands = "", expected = List<Text>(), done = 0s
+    for gaps, piece in chaos_pieces(seed) {
+      commands.add("chaos {piece.micros()}us\nrun 3s\n")
+      for line in whole {
+        if done <= time_of(line) < done + piece {
+          expected.push("[{report.seconds(time_of(line) + gaps * 3s)}]{line.cut(']').1 else ""}")
+        }
+      }
+
+      done += piece
+    }
+
+    expect upheavals(seed, "", commands) == expected
   })
 }
