@@ -34,6 +34,7 @@ damaged, under `delay 8s`. A fixed delay reorders nothing, so rule 14 forbids sp
     seconds, routes become the cheapest and stop changing, without `settle`. On a ring of 20 and a
     10 by 10 grid, with or without free links, that takes at most ten minutes (but see above).
 16. A restarted router's first update is never taken for an old one, and routers share no clock.
+17. Splitting a `chaos` into consecutive shorter ones changes no failure, repair, message or route.
 
 ## Other rules that a user would notice
 - The whole scenario is read first, so a mistake on any line means that nothing runs.
@@ -70,6 +71,8 @@ damaged, under `delay 8s`. A fixed delay reorders nothing, so rule 14 forbids sp
   has something to learn, drop or ask for after the lull.
 - For a given seed, `chaos` breaks the same things whatever the message faults are.
 - `chaos` may repair what the scenario broke earlier, and leaves down whatever is down at its end.
+- Time in `run` or `settle` doesn't shorten the pause that a `chaos` stopped in. What falls due just
+  as one `chaos` ends is done, and counted, by the next that lasts any time.
 - The count of events is of those that a router handled: timers, messages, crashes and restarts.
 - An outage that's going on at `watch` begins there. Being cut off ends an outage, as being
   delivered does, but a change between unrouted and black-holed doesn't.

@@ -55,7 +55,7 @@ if anything but white space follows it on that line, since the comment would hid
 | `repeat 20% [FROM TO]` | Delivers that share of messages twice. |
 | `delay 3s [FROM TO]` | Delays messages. A range such as `0s..8s` also reorders them. |
 | `run TIME` | Lets time pass. |
-| `chaos TIME` | Lets time pass while links and routers fail and recover at random. |
+| `chaos TIME` | Lets time pass while links and routers fail and recover at random. Each carries on where the last one stopped, even in the middle of a pause, and counts only its own damage. |
 | `heal` | Restores every failed link, and restarts every router that's down. |
 | `settle` | Switches off `lose`, `repeat` and `delay`, runs until routes stop changing, and checks that all connected routers reach each other. |
 | `routes [A]` | Prints every router's routes, or one router's. |
@@ -250,5 +250,6 @@ that connected routers reach each other, and that none has a route to one that i
 - The order of the rows of `outages`, the counts of flows, and the percentage.
 - That a scenario has the same trace, routes and count of events with and without `watch`, and that
   watching an hour of chaos on a 10 by 10 grid takes at most five times as long.
-- What `chaos` breaks, and that the same seed gives the same run and others don't.
+- What `chaos` breaks, and that splitting it into shorter ones changes nothing.
+- That the same seed gives the same run, and others don't.
 - Reading scenarios, and all that's printed.

@@ -7,12 +7,12 @@ import ./safety { LinkCost }
 
 test "a ring settles after chaos, and is whole again once it's healed" (seed: u32) {
   ring = topology_of(5, [(0, 1, 1), (1, 2, 1), (2, 3, 3), (3, 4, 1), (4, 0, 1), (1, 3, 9)])
-  var simulator = Simulator.new(ring, seed), rng = random.new(seed)
+  var simulator = Simulator.new(ring, seed), chaos = Chaos.new(random.new(seed))
   simulator.set_fault_everywhere(:lose(20))
   simulator.set_fault_everywhere(:repeat(20))
   simulator.set_fault_everywhere(:delay(Delay { shortest: 0s, longest: 10s }))
 
-  damage = run(edit simulator, 10m, edit rng)
+  damage = chaos.run(edit simulator, 10m)
   expect simulator.now == 10m and damage.link_failures > 0 and damage.crashes > 0
   expect settle(edit simulator) succeeds
 
@@ -34,8 +34,8 @@ fn upheavals() -> List<Happening> {
 }
 
 test "chaos breaks and repairs every link and router, and counts what it broke" {
-  var simulator = traced_triangle(), rng = random.new(each(1, 2, 3))
-  damage = run(edit simulator, 20m, edit rng)
+  var simulator = traced_triangle(), chaos = Chaos.new(random.new(each(1, 2, 3)))
+  damage = chaos.run(edit simulator, 20m)
 
   seen = upheavals()
   expect damage.link_failures == seen.count(happening => happening is :link_changed(_, _, false))
@@ -48,10 +48,13 @@ test "chaos breaks and repairs every link and router, and counts what it broke" 
 }
 
 test "chaos keeps about a fifth of the network down" {
-  var simulator = traced_triangle(), rng = random.new(1), links_down = 0, routers_down = 0
+  var simulator = traced_triangle()
+  var chaos = Chaos.new(random.new(1))
+  var links_down = 0
+  var routers_down = 0
   simulator.detail = :off
   for _ in 0..500 {
-    _ = run(edit simulator, 10s, edit rng)
+    _ = chaos.run(edit simulator, 10s)
     links_down += [(0, 1), (1, 2), (0, 2)].count(((a, b)) => not simulator.is_link_up(a, b))
     routers_down += [0, 1, 2].count(id => not simulator.is_running(RouterId(id)))
   }
@@ -76,7 +79,8 @@ test "with free links, each change of route is one that the trace can show" (see
   simulator.set_fault_everywhere(:lose(20))
   simulator.set_fault_everywhere(:delay(Delay { shortest: 0s, longest: 2s }))
   simulator.detail = :routes
-  _ = run(edit simulator, 3m, edit rng)
+  var chaos = Chaos.new(rng)
+  _ = chaos.run(edit simulator, 3m)
 
   for call in Observer.note.calls {
     :route_changed(id, to, route) = call.args.happening else continue

@@ -4,9 +4,9 @@
 // an outage was longer than the scenario expects.
 import cli
 import io
-import random { Rng }
+import random
 import system
-import ./chaos
+import ./chaos { Chaos, heal }
 import ./monitor { Loop }
 import ./observer { Happening, Observer }
 import ./outages
@@ -25,11 +25,11 @@ data Options {
 Options is cli.Cli { file as "FILE" }
 
 // Returns false if the command is an expectation, and it's missed.
-fn perform(edit simulator: Simulator, command: Command, edit chaos_rng: Rng) -> Bool {
+fn perform(edit simulator: Simulator, command: Command, edit chaos: Chaos) -> Bool {
   claim fails == (Simulator.check failed _ or reachability.settle failed _)
   claim if succeeds { result == not (outages.miss returned some(_)) }
   claim if command is :watch | :outages(_, _) | :expect_recovery(_, _) {
-    simulator.is_same_but_for_watch(old simulator) and identical(chaos_rng, old chaos_rng)
+    simulator.is_same_but_for_watch(old simulator) and identical(chaos, old chaos)
   }
 
   match command {
@@ -41,10 +41,10 @@ fn perform(edit simulator: Simulator, command: Command, edit chaos_rng: Rng) -> 
     :trace(detail) => simulator.detail = detail
     :run(duration) => simulator.run_for(duration)
     :chaos(duration) => {
-      damage = chaos.run(edit simulator, duration, edit chaos_rng)
+      damage = chaos.run(edit simulator, duration)
       say(simulator.now, report.damage(damage, simulator))
     }
-    :heal => chaos.heal(edit simulator)
+    :heal => heal(edit simulator)
     :settle => {
       settled = reachability.settle(edit simulator)
       say(simulator.now, report.settled(settled))
@@ -103,9 +103,9 @@ fn play(edit simulator: Simulator, commands: [Command], seed: Int) -> u8
     }
 
   // Chaos has its own stream, so it breaks the same things whatever the message faults are.
-  var chaos_rng = random.stream(seed, 1), has_missed = false
+  var chaos = Chaos.new(random.stream(seed, 1)), has_missed = false
   for command in commands {
-    is_met = perform(edit simulator, command, edit chaos_rng) catch violation {
+    is_met = perform(edit simulator, command, edit chaos) catch violation {
       message = match violation {
         Loop(found) => report.forwarding_loop(found, simulator.topology.names)
         Unsettled(problem) => report.unsettled(problem, simulator.topology.names)

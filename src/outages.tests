@@ -1,5 +1,5 @@
 import random
-import ./chaos
+import ./chaos { Chaos }
 import ./fixtures { topology_of }
 import ./simulator { Simulator }
 
@@ -18,7 +18,9 @@ fn after_chaos(seed: u32) -> (Watch, Duration) {
   var simulator = Simulator.new(ring, seed), rng = random.new(seed)
   simulator.run_for(rng.below(3) * 200ms)
   simulator.start_watching()
-  _ = chaos.run(edit simulator, rng.below(60) * 1s, edit rng)
+  duration = rng.below(60) * 1s
+  var chaos = Chaos.new(rng)
+  _ = chaos.run(edit simulator, duration)
   (simulator.watch else panic("it's being watched"), simulator.now)
 }
 
