@@ -542,9 +542,9 @@ test "a one-way link joins nobody, until settling mends it" with scenarios {
     A     C         1  14.000s  22.230s      14.000s    0.000s
     B     A         1   0.230s  36.220s       0.000s    0.230s
     C     A         1   0.010s  36.220s       0.000s    0.010s
-    [82.230s] outages since 52.230s: 0 of 6 flows, 100.00% available
+    [82.230s] outages since 52.230s: 0 of 6 flows, 100.00% available; 4 flows cut off, for up to 30.000s
     [106.790s] settled in 2.560s: 3 pairs connected and reachable, 0 cut off
-    [106.790s] outages since 52.230s: 1 of 1 flow, 89.57% available
+    [106.790s] outages since 52.230s: 1 of 1 flow, 89.57% available; 1 flow cut off, for up to 30.000s
     from  to  outages  longest    began  black-holed  unrouted
     C     A         1   2.560s  82.230s       0.000s    2.560s
     [106.790s] no loops in 253 events
@@ -641,10 +641,10 @@ test "flows that are cut off have no outage" with scenarios {
   expected = """
     [22.230s] settled in 0.230s: 3 pairs connected and reachable, 0 cut off
     [22.230s] outages since 22.230s: 0 of 6 flows, 100.00% available
-    [82.230s] outages since 22.230s: 0 of 6 flows, 100.00% available
+    [82.230s] outages since 22.230s: 0 of 6 flows, 100.00% available; 6 flows cut off, for up to 60.000s
     [82.230s] recovery within 0.000s: met
     [104.460s] settled in 0.230s: 3 pairs connected and reachable, 0 cut off
-    [104.460s] outages since 22.230s: 6 of 6 flows, 99.13% available
+    [104.460s] outages since 22.230s: 6 of 6 flows, 99.13% available; 6 flows cut off, for up to 60.000s
     from  to  outages  longest    began  black-holed  unrouted
     A     B         1   0.230s  82.230s       0.000s    0.230s
     A     C         1   0.230s  82.230s       0.000s    0.230s
@@ -740,7 +740,7 @@ test "being cut off splits an outage" with scenarios {
     [22.230s] settled in 0.230s: 6 pairs connected and reachable, 0 cut off
     [81.570s] settled in 0.340s: 6 pairs connected and reachable, 0 cut off
     [103.920s] settled in 0.350s: 6 pairs connected and reachable, 0 cut off
-    [103.920s] outages since 22.230s: 8 of 12 flows, 96.34% available
+    [103.920s] outages since 22.230s: 8 of 12 flows, 96.34% available; 10 flows cut off, for up to 37.000s
     from   to     outages  longest    began  black-holed  unrouted
     north  south        3   7.340s  29.230s      12.100s    0.470s
     south  north        3   7.340s  29.230s      12.100s    0.470s
@@ -1125,4 +1125,71 @@ test "time between one chaos and the next only puts off what's to come" (seed: u
 
     expect upheavals(seed, "", commands) == expected
   })
+}
+
+test "a network that was split all hour isn't just called available" with scenarios {
+  input = """
+    link A B
+    settle
+    watch
+    fail A B
+    run 1h
+    outages
+    expect recovery 0s
+    """
+
+  expected = """
+    [22.120s] settled in 0.120s: 1 pair connected and reachable, 0 cut off
+    [3622.120s] outages since 22.120s: 0 of 2 flows, 100.00% available; 2 flows cut off, for up to 3600.000s
+    [3622.120s] recovery within 0.000s: met
+    [3622.120s] no loops in 1,832 events
+
+    """
+
+  with_tool(() => expect run_command("", input: input) == CommandResult { stdout: expected })
+}
+
+test "time that's cut off is added up for each flow, since the last watch" with scenarios {
+  input = """
+    link A B
+    link B C
+    settle
+    watch
+    fail A B
+    outages
+    run 2s
+    restore A B
+    run 1s
+    fail B C
+    run 3s
+    restore B C
+    run 1s
+    outages all
+    outages B A
+    watch
+    crash C
+    run 5s
+    restart C
+    run 5s
+    outages
+    outages A B
+    """
+
+  expected = """
+    [22.230s] settled in 0.230s: 3 pairs connected and reachable, 0 cut off
+    [22.230s] outages since 22.230s: 0 of 6 flows, 100.00% available
+    [29.230s] outages since 22.230s: 0 of 6 flows, 100.00% available; 6 flows cut off, for up to 5.000s
+    [29.230s] outages since 22.230s: 0 of 1 flow, 100.00% available; 1 flow cut off, for up to 2.000s
+    [39.230s] outages since 29.230s: 4 of 6 flows, 98.02% available; 4 flows cut off, for up to 5.000s
+    from  to  outages  longest    began  black-holed  unrouted
+    A     C         1   0.330s  34.240s       0.000s    0.330s
+    B     C         1   0.220s  34.240s       0.000s    0.220s
+    C     A         1   0.120s  34.230s       0.000s    0.120s
+    C     B         1   0.120s  34.230s       0.000s    0.120s
+    [39.230s] outages since 29.230s: 0 of 1 flow, 100.00% available
+    [39.230s] no loops in 100 events
+
+    """
+
+  with_tool(() => expect run_command("", input: input) == CommandResult { stdout: expected })
 }
