@@ -20,7 +20,7 @@ pub fn expect_figures(tally: Tally, history: [Stretch]) {
   expect tally.black_holed == total(real.filter(stretch => stretch.state == :black_holed))
 }
 
-fn total(stretches: [Stretch]) -> Duration {
+pub fn total(stretches: [Stretch]) -> Duration {
   stretches.sum(stretch => stretch.length.micros()) * 1us
 }
 

@@ -1,10 +1,12 @@
 import random { Rng }
 import ./faults { Delay }
 import ./fixtures { each_mix_with_free, topology_of }
+import ./outages
 import ./reachability { journey }
+import ./report
 import ./safety { LinkCost }
 import ./simulator { next_due }
-import ./tally { Stretch, expect_figures }
+import ./tally { Stretch, expect_figures, total }
 
 // Whether a search from one router comes to the other, by the ticket's words.
 fn are_joined(simulator: Simulator, from: RouterId, to: RouterId) -> Bool {
@@ -87,7 +89,7 @@ fn make_trouble(edit simulator: Simulator, edit rng: Rng) {
 
 const pauses = [0s, 0s, 1us, 10ms, 120ms, 1s, 5s, 16s]
 
-test "the figures are what asking `path` at every moment gives" (seed: u32) {
+fn after_trouble(seed: u32) -> (Simulator, Histories) {
   var rng = random.new(seed)
   var simulator = random_simulator(edit rng), histories = Histories()
   for round in 0..24 {
@@ -101,8 +103,36 @@ test "the figures are what asking `path` at every moment gives" (seed: u32) {
     run_and_ask(edit simulator, pauses[rng.below(pauses.size)], edit histories)
   }
 
+  (simulator, histories)
+}
+
+test "the figures are what asking `path` at every moment gives" (seed: u32) {
+  (simulator, histories) = after_trouble(seed)
   watch = simulator.watch else panic("it's being watched")
   for flow, history in histories { expect_figures(watch.tally(flow, simulator.now), history) }
+}
+
+// What follows the percentage in the first line of `outages`.
+fn reported_cut_off(simulator: Simulator, only: Flow?) -> Text? {
+  watch = simulator.watch else panic("it's being watched")
+  summary = outages.summary(watch, only, has_all_rows: false, simulator.now)
+  text = report.outages(summary, simulator.topology.names)
+  "{try text.lines()[0].cut_text("; ").1}"
+}
+
+fn expected_cut_off(histories: [List<Stretch>]) -> Text? {
+  times = histories
+    .map(history => total(history.filter(stretch => stretch.state == :cut_off)))
+    .filter(time => time > 0s)
+  "{times.size.with_noun("flow", "flows")} cut off, for up to {report.seconds(try times.max())}"
+}
+
+test "`outages` tells of just the flows that were cut off, and their longest total" (seed: u32) {
+  (simulator, histories) = after_trouble(seed)
+  expect reported_cut_off(simulator, none) == expected_cut_off(histories.values())
+  for flow, history in histories {
+    expect reported_cut_off(simulator, flow) == expected_cut_off([history])
+  }
 }
 
 // The test above stops at every event, and a scenario doesn't.
