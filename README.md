@@ -105,6 +105,11 @@ number of outages, its longest, when that began (the earliest, on a tie), and it
 of the two states. The longest outage comes first, and ties go by FROM and then TO, in the order
 that routers were first named. The "worst" flow of a miss is the first in that order.
 
+Time that's cut off is no outage, and doesn't affect the percentage, the rows or `expect`. If there
+was any, the first line ends with, say, "; 2 flows cut off, for up to 3600.000s". That counts the
+flows that spent any time cut off since `watch`, and gives the greatest total for one of them.
+`outages FROM TO` looks only at its own flow.
+
 `outages` and `expect` need a `watch` on an earlier line.
 
 ## The rules
@@ -247,7 +252,8 @@ that connected routers reach each other, and that none has a route to one that i
 - Where `path` says that a packet stops.
 - That each flow's state is the one that `path` gives. Random networks are put through random
   faults, and the figures compared with asking `path` about every flow between every two events.
-- The order of the rows of `outages`, the counts of flows, and the percentage.
+- The order of the rows of `outages`, the counts of flows, the percentage, and the greatest time
+  cut off.
 - That a scenario has the same trace, routes and count of events with and without `watch`, and that
   watching an hour of chaos on a 10 by 10 grid takes at most five times as long.
 - What `chaos` breaks, and that splitting it into shorter ones changes nothing.

@@ -7,21 +7,29 @@ const few_rows = 10
 
 pub data Row { flow: Flow, tally: Tally }
 
+// How many flows spent any time cut off, and the greatest total for one of them.
+pub data CutOff { flow_count: Size = 0, most: Duration = 0s }
+
 pub data Summary {
   since: Duration,
   flow_count: Size,
   affected_count: Size,  // The flows that had an outage.
   available: Int,        // In hundredths of a percent.
+  cut_off: CutOff,
   rows: List<Row>,
 }
 
 pub fn summary(watch: Watch, only: Flow?, has_all_rows: Bool, now: Duration) -> Summary {
   flows = covered(watch, only)
-  var delivered: i128 = 0, out: i128 = 0
+  var delivered: i128 = 0, out: i128 = 0, cut_off = CutOff {}
   for flow in flows {
     tally = watch.tally(flow, now)
     delivered += tally.delivered.micros()
     out += tally.unrouted.micros() + tally.black_holed.micros()
+
+    apart = tally.cut_off_since(watch.since)
+    if apart > 0s { cut_off.flow_count += 1 }
+    cut_off.most = max(cut_off.most, apart)
   }
 
   affected = worst_first(watch, flows, 0s, now)
@@ -31,6 +39,7 @@ pub fn summary(watch: Watch, only: Flow?, has_all_rows: Bool, now: Duration) -> 
     flow_count: flows.size,
     affected_count: affected.size,
     available: availability(delivered, out),
+    cut_off,
     rows: shown.map(flow => Row { flow, tally: watch.tally(flow, now) }),
   }
 }

@@ -4,7 +4,7 @@ import ./chaos { Damage }
 import ./monitor { Loop }
 import ./reachability { Journey, Settled, Unsettled }
 import ./observer { Happening }
-import ./outages { Miss, Summary }
+import ./outages { CutOff, Miss, Summary }
 import ./router { Packet }
 import ./routes { RouterId }
 import ./safety { Advert }
@@ -56,6 +56,7 @@ pub fn outages(summary: Summary, names: [Text]) -> Text {
     "{summary.affected_count.with_commas()} of {summary.flow_count.with_noun("flow", "flows")}"
   percent = "{summary.available / 100}.{(summary.available % 100).zero_pad(2)}%"
   headline = "outages since {seconds(summary.since)}: {flows}, {percent} available"
+    + cut_off(summary.cut_off)
   if summary.rows.is_empty() { return headline }
 
   var rows: List<List<Text>> = [
@@ -75,6 +76,11 @@ pub fn outages(summary: Summary, names: [Text]) -> Text {
 
   columns = unicode.format_table(rows, [:left, :left, :right, :right, :right, :right, :right])
   "{headline}\n{columns.trim_end()}"
+}
+
+fn cut_off(cut_off: CutOff) -> Text {
+  if cut_off.flow_count == 0 { return "" }
+  "; {cut_off.flow_count.with_noun("flow", "flows")} cut off, for up to {seconds(cut_off.most)}"
 }
 
 pub fn recovery(only: Flow?, limit: Duration, miss: Miss?, names: [Text]) -> Text {

@@ -38,9 +38,17 @@ test "counts of outages have commas in a sentence, and none in the table" {
   }
 
   rows = [Row { flow: Flow { from: 1, to: 0 }, tally }]
-  summary = Summary { since: 0s, flow_count: 9900, affected_count: 1200, available: 905, rows }
+  summary = Summary {
+    since: 0s,
+    flow_count: 9900,
+    affected_count: 1200,
+    available: 905,
+    cut_off: CutOff { flow_count: 1500, most: 999s },
+    rows,
+  }
+
   expect outages(summary, ["A", "B"]) == """
-    outages since 0.000s: 1,200 of 9,900 flows, 9.05% available
+    outages since 0.000s: 1,200 of 9,900 flows, 9.05% available; 1,500 flows cut off, for up to 999.000s
     from  to  outages  longest   began  black-holed   unrouted
     B     A      1000   1.000s  0.000s       0.000s  1000.000s
     """

@@ -7,7 +7,7 @@ pub table State | is_out: Bool {
   black_holed   | true
 }
 
-// Time that's cut off counts for nothing, so a flow is taken to be so until it's first entered.
+// Time that's cut off adds to no figure, so a flow is taken to be so until it's first entered.
 pub type Tally {
   pub readonly delivered: Duration = 0s,
   pub readonly unrouted: Duration = 0s,
@@ -44,6 +44,7 @@ pub fn Tally.enter(edit self, state: State, now: Duration) {
 // The figures up to now, which include an outage that's still going on.
 pub fn Tally.as_of(self, now: Duration) -> Tally {
   require now >= @until
+  claim result.until == now
   claim every moments: [State] {
     if moments.size == now.micros() and @follows(moments) {
       result.describes(moments, moments.size)
@@ -53,6 +54,20 @@ pub fn Tally.as_of(self, now: Duration) -> Tally {
   var tally = self
   tally.count_until(now)
   tally
+}
+
+// How long the flow was cut off before `until`, if it was first entered at `start`.
+pub fn Tally.cut_off_since(self, start: Duration) -> Duration {
+  require 0s <= start <= @until
+  claim every moments: [State] {
+    if @describes(moments, @until.micros()) {
+      result.micros() == time_in(moments, @until.micros(), :cut_off) - start.micros()
+    }
+  } by {
+    times_add_up(moments, @until.micros())
+  }
+
+  @until - start - @delivered - @unrouted - @black_holed
 }
 
 fn Tally.count_until(edit self, now: Duration) {
@@ -144,6 +159,18 @@ spec fn outages_in(moments: [State], end: Int) -> Int {
 pub proof fn follows_while_time_passes(tally: Tally, moments: [State]) {
   require tally.follows(moments)
   claim tally.follows(moments + [tally.state])
+}
+
+proof fn times_add_up(moments: [State], end: Int) {
+  claim if 0 <= end <= moments.size {
+    time_in(moments, end, :delivered)
+        + time_in(moments, end, :cut_off)
+        + time_in(moments, end, :unrouted)
+        + time_in(moments, end, :black_holed)
+      == end
+  }
+
+  if end > 0 { times_add_up(moments, end - 1) }
 }
 
 proof fn stays_in_state(moments: [State], start: Int, end: Int, state: State) {
