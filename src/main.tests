@@ -309,6 +309,13 @@ test "a pasted no-break space doesn't make a phantom router" with scenarios {
   })
 }
 
+test "a pasted soft hyphen doesn't make a second router" with scenarios {
+  with_tool(() => {
+    expect run_command("", input: "link A B\nlink B\u{ad} C\nsettle\npath A C\n")
+      == refusal("line 2: U+00AD is a space or an invisible character, which no word can have")
+  })
+}
+
 test "names needn't be ASCII, and a comment can have any space" with scenarios {
   input = "\u{feff}# a\u{a0}comment\nlink Zürich 東京\nsettle\npath Zürich 東京\n"
   expected = """
