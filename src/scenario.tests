@@ -73,10 +73,10 @@ test complaint {
   "explode"                       => "3: there's no command called explode"
 }
 
-// Unicode's White_Space, less the five that separate words, and the three that have no width.
+// Unicode's White_Space, less the five that separate words, and the four that have no width.
 const unseen_codes: List<Text> = [
   "000B", "0085", "00A0", "1680", "2000", "2001", "2002", "2003", "2004", "2005", "2006", "2007",
-  "2008", "2009", "200A", "2028", "2029", "202F", "205F", "3000", "200B", "2060", "FEFF",
+  "2008", "2009", "200A", "2028", "2029", "202F", "205F", "3000", "00AD", "200B", "2060", "FEFF",
 ]
 
 fn char_with(code: Str) -> Char {
@@ -126,6 +126,11 @@ test "a name can have any other character, but for a control character" {
     if c is ' ' | '#' or c.is_unsafe_to_print() or unseen.has(c) { continue }
     expect parse("link A B{c}C").topology.names == ["A", "B{c}C"]
   }
+}
+
+test "a joiner, or another spelling of a letter, makes a different router" {
+  (one, other) = each(("B", "B\u{200d}"), ("\u{e9}", "e\u{301}"))
+  expect parse("link {one} {other}").topology.names == [one, other]
 }
 
 test "three dots in a range aren't read as two and a decimal point" {
