@@ -43,8 +43,8 @@ damaged, under `delay 8s`. A fixed delay reorders nothing, so rule 14 forbids sp
   itself.
 - A router's name is any word with no `#` or control characters, and case matters.
 - Only ASCII spaces, tabs, form feeds and carriage returns separate words. Any other Unicode white
-  space, and U+200B, U+2060 and U+FEFF, are refused with the line and the character's code. That's
-  so in names and all other words, but not in comments, or for a leading byte order mark.
+  space, and U+00AD, U+200B, U+2060 and U+FEFF, are refused with the line and the character's code.
+  That's so in names and all other words, but not in comments, or for a leading byte order mark.
 - After an odd line end in a comment, "white space" is any that Unicode calls so.
 - A line's first refused character is reported ahead of any other mistake on that line.
 - The times in `run`, `chaos` and `delay` can add up to at most 300,000,000 hours.

@@ -41,7 +41,9 @@ in memory, which takes 4 GB more for the nine million rows of 3,000 routers.
 
 A scenario lists its links, and then has a command on each line. `#` begins a comment. Times look
 like `250ms`, `30s` or `1h30m`, and only `run`, `chaos` and `settle` move the clock. Outside
-comments, a no-break space or a zero-width space is refused, since it would hide in a name.
+comments, a no-break space, a zero-width space or a soft hyphen is refused, since it would hide in a
+name. Names are otherwise compared character by character, so a joiner, or another spelling of é,
+makes a different router.
 
 Lines end with LF or CR LF. In a comment, a lone carriage return, U+0085, U+2028 or U+2029 is refused
 if anything but white space follows it on that line, since the comment would hide that.

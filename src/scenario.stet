@@ -95,7 +95,7 @@ fn Scenario.add(edit self, line: Str) {
 // A pasted space joins two words, and an invisible character makes a name that looks like another.
 fn refuse_unseen(word: Str) {
   for c in word.chars {
-    if c.is_space() or c is '\u{200b}' | '\u{2060}' | '\u{feff}' {
+    if c.is_space() or c is '\u{ad}' | '\u{200b}' | '\u{2060}' | '\u{feff}' {
       fail mistake("{code_of(c)} is a space or an invisible character, which no word can have")
     }
   }
