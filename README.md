@@ -22,8 +22,15 @@ input, 3 if an `expect` was missed, and 101 if its output can't be written. A cl
 `| head`, ends it quietly with 141. The same scenario and seed always give the same run.
 
 No scenario is refused for its size. The work grows faster than the square of the number of routers:
-a hundred take seconds, and a thousand can take minutes. Memory grows with that square. Messages that
-are held up by `delay` add to it, and so do old updates that are kept because later ones were lost.
+for a few simulated minutes, a hundred take seconds, and a thousand can take minutes.
+
+Many links and faults add to the work. Under `lose 20%`, `repeat 20%` and `delay 0s..5s`, a hundred
+routers that are all linked took about 5 seconds to run `chaos 2m` and settle, 20 seconds for
+`chaos 10m`, and 2 minutes for `chaos 1h`, whether their links cost 1 or 0. Two hundred with free
+links took a minute for `chaos 2m`.
+
+Memory grows with the square of the number of routers. Messages that are held up by `delay` add to
+it, and so do old updates that are kept because later ones were lost.
 
 | Network | Memory before anything is sent | Once it has routes |
 |-|-|-|

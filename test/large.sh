@@ -1,6 +1,7 @@
 #!/bin/sh
 # Puts a grid of 100 routers and a ring of 200 through every kind of fault, with the built program.
-# The grid goes through it again with half of its links free, and with all of them.
+# The grid goes through it again with half of its links free, and with all of them. So do 100
+# routers that are all linked for free.
 set -eu
 
 awk 'BEGIN {
@@ -26,3 +27,6 @@ awk '{ print $1, $2, $3, ($4 > 4 ? $4 : 0) }' grid > half_free
 awk '{ print $1, $2, $3, 0 }' grid > all_free
 survives half_free 4,950
 survives all_free 4,950
+
+awk 'BEGIN { for (a = 0; a < 100; a++) for (b = 0; b < a; b++) print "link", a, b, 0 }' > all_linked
+survives all_linked 4,950
