@@ -63,8 +63,6 @@ pub fn Tally.cut_off_since(self, start: Duration) -> Duration {
     if @describes(moments, @until.micros()) {
       result.micros() == time_in(moments, @until.micros(), :cut_off) - start.micros()
     }
-  } by {
-    times_add_up(moments, @until.micros())
   }
 
   @until - start - @delivered - @unrouted - @black_holed
@@ -159,18 +157,6 @@ spec fn outages_in(moments: [State], end: Int) -> Int {
 pub proof fn follows_while_time_passes(tally: Tally, moments: [State]) {
   require tally.follows(moments)
   claim tally.follows(moments + [tally.state])
-}
-
-proof fn times_add_up(moments: [State], end: Int) {
-  claim if 0 <= end <= moments.size {
-    time_in(moments, end, :delivered)
-        + time_in(moments, end, :cut_off)
-        + time_in(moments, end, :unrouted)
-        + time_in(moments, end, :black_holed)
-      == end
-  }
-
-  if end > 0 { times_add_up(moments, end - 1) }
 }
 
 proof fn stays_in_state(moments: [State], start: Int, end: Int, state: State) {
