@@ -44,6 +44,11 @@ up to about 40% to the time. Each moment at which a link, a router or a fault ch
 at every pair, so a scenario that does little else is slowed much more. `outages all` builds its table
 in memory, which takes 4 GB more for the nine million rows of 3,000 routers.
 
+Recovery takes longer as paths get longer. On a 10 by 10 grid, make every row's links free, and join
+the rows by free links at alternate ends. The cheapest path from one end to the other then has 99
+hops, and under `delay 8s` news needs 13 minutes just to cross it. After a restart in the middle,
+routes go on changing for 22 minutes, or for 11 under `delay 0s..8s`.
+
 ## Scenarios
 
 A scenario lists its links, and then has a command on each line. `#` begins a comment. Times look
@@ -248,8 +253,7 @@ that connected routers reach each other, and that none has a route to one that i
   paths over the links that work both ways, and no other routes. That's tested in the same way.
 - That without `settle`, while messages are only repeated or delayed by up to 8 seconds, routes
   become the cheapest and stop changing. That's tested in the same way, and test/uneven_delays.sh
-  gives a ring of 20 and a 10 by 10 grid ten minutes for it, with and without free links. It can take
-  longer where free links or failures make paths of many hops (NOTES.md).
+  gives a ring of 20 and a 10 by 10 grid ten minutes for it, with and without free links.
 - That the simulator fires timers and delivers messages when it should, and that it carries out each
   command: failing links, crashing and restarting routers, losing, delaying and repeating messages,
   settling, watching and checking expectations.
