@@ -6,6 +6,21 @@ import ./simulator { fail_one_way, plant_route }
 
 fn with_tool(scene: fn()) { scenarios.run(main, autostart: false, scene) }
 
+// Runs a scenario from standard input. It has to print just this, and nothing on standard error.
+fn expect_output(input: Str, expected: Str, exit_code: u8 = 0, args: Str = "") {
+  with_tool(() => {
+    expect run_command(args, input: input) == CommandResult { exit_code, stdout: expected }
+  })
+}
+
+fn expect_refusal(input: Str, message: Str) {
+  with_tool(() => expect run_command("", input: input) == refusal(message))
+}
+
+fn refusal(message: Str) -> CommandResult {
+  CommandResult { exit_code: 2, stderr: "mesh: {message}\n" }
+}
+
 const triangle = "link A B\nlink B C\nlink A C 5\n"
 
 test "a failed link is routed around" with scenarios {
@@ -28,9 +43,7 @@ test "a failed link is routed around" with scenarios {
 
     """
 
-  with_tool(() => {
-    expect run_command("", input: triangle + commands) == CommandResult { stdout: expected }
-  })
+  expect_output(triangle + commands, expected)
 }
 
 test "a crashed router is cut off, and comes back with no routes" with scenarios {
@@ -71,9 +84,7 @@ test "a router beside a one-way link takes a dearer path that works both ways" w
 
     """
 
-  with_tool(() => {
-    expect run_command("", input: links + commands) == CommandResult { stdout: expected }
-  })
+  expect_output(links + commands, expected)
 }
 
 test "neither end uses a link that has only ever worked one way" with scenarios {
@@ -97,14 +108,11 @@ test "neither end uses a link that has only ever worked one way" with scenarios 
 
     """
 
-  with_tool(() => expect run_command("", input: input) == CommandResult { stdout: expected })
+  expect_output(input, expected)
 }
 
 test "a restarted router hears nobody, so its neighbors stop routing through it" with scenarios {
-  input = """
-    link A B
-    link B C
-    link A C 5
+  commands = """
     settle
     lose 100% A B
     trace routes
@@ -136,14 +144,11 @@ test "a restarted router hears nobody, so its neighbors stop routing through it"
 
     """
 
-  with_tool(() => expect run_command("", input: input) == CommandResult { stdout: expected })
+  expect_output(triangle + commands, expected)
 }
 
 test "a restored link is used again" with scenarios {
-  input = """
-    link A B
-    link B C
-    link A C 5
+  commands = """
     settle
     fail A B
     path C A
@@ -165,14 +170,11 @@ test "a restored link is used again" with scenarios {
 
     """
 
-  with_tool(() => expect run_command("", input: input) == CommandResult { stdout: expected })
+  expect_output(triangle + commands, expected)
 }
 
 test "a path stops at a direction that loses everything, until routes avoid it" with scenarios {
-  input = """
-    link A B
-    link B C
-    link A C 5
+  commands = """
     settle
     lose 100% A B
     path A B
@@ -198,7 +200,7 @@ test "a path stops at a direction that loses everything, until routes avoid it" 
 
     """
 
-  with_tool(() => expect run_command("", input: input) == CommandResult { stdout: expected })
+  expect_output(triangle + commands, expected)
 }
 
 test "a path reports a failed link, then total loss, then a crashed router" with scenarios {
@@ -231,7 +233,7 @@ test "a path reports a failed link, then total loss, then a crashed router" with
 
     """
 
-  with_tool(() => expect run_command("", input: input) == CommandResult { stdout: expected })
+  expect_output(input, expected)
 }
 
 test "the seed decides the run" with scenarios {
@@ -244,7 +246,8 @@ test "the seed decides the run" with scenarios {
 }
 
 // Someone may have kept a scenario and a seed that show a problem, so a change here needs a reason.
-test "a seed gives the run that it always has" with scenarios {
+// Messages overtake each other in this run, so it depends on how routers treat late updates.
+test "seed 7 gives the recorded run under chaos and every message fault" with scenarios {
   commands = "lose 30%\nrepeat 30%\ndelay 0s..5s\nchaos 5m\nheal\nsettle"
   expected = """
     [300.000s] chaos ends after 12 link failures and 13 crashes; still down: B
@@ -253,9 +256,7 @@ test "a seed gives the run that it always has" with scenarios {
 
     """
 
-  with_tool(() => {
-    expect run_command("--seed 7", input: triangle + commands) == CommandResult { stdout: expected }
-  })
+  expect_output(triangle + commands, expected, args: "--seed 7")
 }
 
 // The lines of a trace that say what chaos broke or repaired, and when.
@@ -287,10 +288,6 @@ test "every seed has its own message faults, and the default is 1" with scenario
   })
 }
 
-fn refusal(message: Str) -> CommandResult {
-  CommandResult { exit_code: 2, stderr: "mesh: {message}\n" }
-}
-
 test "bad input is refused before anything runs" with scenarios {
   with_tool(() => {
     expect run_command("", input: triangle + "settle\ncrash D")
@@ -303,17 +300,17 @@ test "bad input is refused before anything runs" with scenarios {
 }
 
 test "a pasted no-break space doesn't make a phantom router" with scenarios {
-  with_tool(() => {
-    expect run_command("", input: "link B C\nlink A B\u{a0}5\nsettle\n")
-      == refusal("line 2: U+00A0 is a space or an invisible character, which no word can have")
-  })
+  expect_refusal(
+    "link B C\nlink A B\u{a0}5\nsettle\n",
+    "line 2: U+00A0 is a space or an invisible character, which no word can have",
+  )
 }
 
 test "a pasted soft hyphen doesn't make a second router" with scenarios {
-  with_tool(() => {
-    expect run_command("", input: "link A B\nlink B\u{ad} C\nsettle\npath A C\n")
-      == refusal("line 2: U+00AD is a space or an invisible character, which no word can have")
-  })
+  expect_refusal(
+    "link A B\nlink B\u{ad} C\nsettle\npath A C\n",
+    "line 2: U+00AD is a space or an invisible character, which no word can have",
+  )
 }
 
 test "names needn't be ASCII, and a comment can have any space" with scenarios {
@@ -325,7 +322,7 @@ test "names needn't be ASCII, and a comment can have any space" with scenarios {
 
     """
 
-  with_tool(() => expect run_command("", input: input) == CommandResult { stdout: expected })
+  expect_output(input, expected)
 }
 
 test "a network recovers at the latest time that a scenario can reach" with scenarios {
@@ -398,7 +395,7 @@ test "a trace shows failures, routes and messages, as it's asked to" with scenar
 
     """
 
-  with_tool(() => expect run_command("", input: input) == CommandResult { stdout: expected })
+  expect_output(input, expected)
 }
 
 test "a command that changes nothing is neither traced nor counted" with scenarios {
@@ -410,7 +407,7 @@ test "a command that changes nothing is neither traced nor counted" with scenari
 
     """
 
-  with_tool(() => expect run_command("", input: input) == CommandResult { stdout: expected })
+  expect_output(input, expected)
 }
 
 test "a delay and a repeat apply only in the direction that's named" with scenarios {
@@ -429,7 +426,7 @@ test "a delay and a repeat apply only in the direction that's named" with scenar
 
     """
 
-  with_tool(() => expect run_command("", input: input) == CommandResult { stdout: expected })
+  expect_output(input, expected)
 }
 
 test "a request isn't repeated early because another neighbor was asked in between" with scenarios {
@@ -476,10 +473,7 @@ test "the examples do what they say" with scenarios {
 }
 
 test "an outage is neither made nor broken by a state that lasts no time" with scenarios {
-  input = """
-    link A B
-    link B C
-    link A C 5
+  commands = """
     settle
     watch
     fail A B
@@ -520,14 +514,11 @@ test "an outage is neither made nor broken by a state that lasts no time" with s
 
     """
 
-  with_tool(() => expect run_command("", input: input) == CommandResult { stdout: expected })
+  expect_output(triangle + commands, expected)
 }
 
 test "a one-way link joins nobody, until settling mends it" with scenarios {
-  input = """
-    link A B
-    link B C
-    link A C 5
+  commands = """
     settle
     watch
     lose 100% A B
@@ -558,7 +549,7 @@ test "a one-way link joins nobody, until settling mends it" with scenarios {
 
     """
 
-  with_tool(() => expect run_command("", input: input) == CommandResult { stdout: expected })
+  expect_output(triangle + commands, expected)
 }
 
 test "outages are added and ranked exactly, and only cut when they're printed" with scenarios {
@@ -581,17 +572,14 @@ test "outages are added and ranked exactly, and only cut when they're printed" w
 }
 
 test "a flow from a router to itself is refused" with scenarios {
-  with_tool(() => {
-    expect run_command("", input: "link A B\nwatch\nsettle\noutages A A\n")
-      == refusal("line 4: there's no flow from A to itself")
-  })
+  expect_refusal(
+    "link A B\nwatch\nsettle\noutages A A\n",
+    "line 4: there's no flow from A to itself",
+  )
 }
 
 test "a missed expectation is reported, and the run goes on to exit with 3" with scenarios {
-  input = """
-    link A B
-    link B C
-    link A C 5
+  commands = """
     settle
     watch
     fail A B
@@ -623,9 +611,7 @@ test "a missed expectation is reported, and the run goes on to exit with 3" with
 
     """
 
-  with_tool(
-    () => expect run_command("", input: input) == CommandResult { exit_code: 3, stdout: expected }
-  )
+  expect_output(triangle + commands, expected, exit_code: 3)
 }
 
 test "flows that are cut off have no outage" with scenarios {
@@ -664,7 +650,7 @@ test "flows that are cut off have no outage" with scenarios {
 
     """
 
-  with_tool(() => expect run_command("", input: input) == CommandResult { stdout: expected })
+  expect_output(input, expected)
 }
 
 test "ten rows are shown unless all are asked for, and a new watch forgets no miss" with scenarios {
@@ -716,9 +702,7 @@ test "ten rows are shown unless all are asked for, and a new watch forgets no mi
 
     """
 
-  with_tool(
-    () => expect run_command("", input: input) == CommandResult { exit_code: 3, stdout: expected }
-  )
+  expect_output(input, expected, exit_code: 3)
 }
 
 test "being cut off splits an outage" with scenarios {
@@ -762,14 +746,14 @@ test "being cut off splits an outage" with scenarios {
 
     """
 
-  with_tool(() => expect run_command("", input: input) == CommandResult { stdout: expected })
+  expect_output(input, expected)
 }
 
 test "an expectation needs an earlier watch" with scenarios {
-  with_tool(() => {
-    expect run_command("", input: "link A B\nsettle\nexpect recovery 20s\nwatch\n")
-      == refusal("line 3: expect needs a watch on an earlier line")
-  })
+  expect_refusal(
+    "link A B\nsettle\nexpect recovery 20s\nwatch\n",
+    "line 3: expect needs a watch on an earlier line",
+  )
 }
 
 test "an outage that's still going on is compared to the microsecond" with scenarios {
@@ -854,7 +838,7 @@ test "a link can cost nothing, and so can a route" with scenarios {
 
     """
 
-  with_tool(() => expect run_command("", input: input) == CommandResult { stdout: expected })
+  expect_output(input, expected)
 }
 
 test "two cables and a radio hop beat two radio hops" with scenarios {
@@ -884,7 +868,7 @@ test "two cables and a radio hop beat two radio hops" with scenarios {
 
     """
 
-  with_tool(() => expect run_command("", input: input) == CommandResult { stdout: expected })
+  expect_output(input, expected)
 }
 
 test "a route that costs 0 beats one that costs 1, however many links it crosses" with scenarios {
@@ -912,7 +896,7 @@ test "a route that costs 0 beats one that costs 1, however many links it crosses
 
     """
 
-  with_tool(() => expect run_command("", input: input) == CommandResult { stdout: expected })
+  expect_output(input, expected)
 }
 
 test "a trace gives plain sums of the cheapest and dearest costs" with scenarios {
@@ -941,7 +925,7 @@ test "a trace gives plain sums of the cheapest and dearest costs" with scenarios
 
     """
 
-  with_tool(() => expect run_command("", input: input) == CommandResult { stdout: expected })
+  expect_output(input, expected)
 }
 
 test "a link that costs 0 takes as long to cross as any other" with scenarios {
@@ -959,7 +943,7 @@ test "a link that costs 0 takes as long to cross as any other" with scenarios {
 
     """
 
-  with_tool(() => expect run_command("", input: input) == CommandResult { stdout: expected })
+  expect_output(input, expected)
 }
 
 test "a link that costs 0 can lose everything" with scenarios {
@@ -972,15 +956,15 @@ test "a link that costs 0 can lose everything" with scenarios {
 
     """
 
-  with_tool(() => expect run_command("", input: input) == CommandResult { stdout: expected })
+  expect_output(input, expected)
 }
 
 test "a cost that's out of range is refused" with scenarios {
   cost = each("-1", "4294967296")
-  with_tool(() => {
-    expect run_command("", input: "link A B 0\nlink B C {cost}\nsettle\n")
-      == refusal("line 2: expected a cost from 0 to 4294967295, but found {cost}")
-  })
+  expect_refusal(
+    "link A B 0\nlink B C {cost}\nsettle\n",
+    "line 2: expected a cost from 0 to 4294967295, but found {cost}",
+  )
 }
 
 test "a route isn't traced again when its next hop finds another as cheap" with scenarios {
@@ -1029,19 +1013,16 @@ test "a restarted router is heard as soon as its first update arrives" with scen
 
     """
 
-  with_tool(() => {
-    expect run_command("", input: triangle + commands) == CommandResult { stdout: expected }
-  })
+  expect_output(triangle + commands, expected)
 }
 
 test "a comment doesn't hide the commands after an odd line end" with scenarios {
   why = "looks like a line end, but the comment would hide what follows it"
-  with_tool(() => {
-    expect run_command("", input: "link A B # radio\rwatch\rrun 1s\rexpect recovery 0s\r")
-      == refusal("line 1: U+000D {why}")
-    expect run_command("", input: "link A B\nwatch\nrun 1s # warm up\u{2028}expect recovery 0s\n")
-      == refusal("line 3: U+2028 {why}")
-  })
+  expect_refusal("link A B # radio\rwatch\rrun 1s\rexpect recovery 0s\r", "line 1: U+000D {why}")
+  expect_refusal(
+    "link A B\nwatch\nrun 1s # warm up\u{2028}expect recovery 0s\n",
+    "line 3: U+2028 {why}",
+  )
 }
 
 test "a comment can have a Windows line end, or an odd one that hides nothing" with scenarios {
@@ -1053,9 +1034,7 @@ test "a comment can have a Windows line end, or an odd one that hides nothing" w
 
     """
 
-  with_tool(() => {
-    expect run_command("", input: input) == CommandResult { exit_code: 3, stdout: expected }
-  })
+  expect_output(input, expected, exit_code: 3)
 }
 
 test "each chaos carries on from the last, and counts only its own damage" with scenarios {
@@ -1072,9 +1051,7 @@ test "each chaos carries on from the last, and counts only its own damage" with 
 
     """
 
-  with_tool(() => {
-    expect run_command("", input: links + commands) == CommandResult { stdout: expected }
-  })
+  expect_output(links + commands, expected)
 }
 
 test "a minute of chaos breaks as much in 600 pieces as in one" with scenarios {
@@ -1153,7 +1130,7 @@ test "a network that was split all hour isn't just called available" with scenar
 
     """
 
-  with_tool(() => expect run_command("", input: input) == CommandResult { stdout: expected })
+  expect_output(input, expected)
 }
 
 test "time that's cut off is added up for each flow, since the last watch" with scenarios {
@@ -1198,5 +1175,5 @@ test "time that's cut off is added up for each flow, since the last watch" with 
 
     """
 
-  with_tool(() => expect run_command("", input: input) == CommandResult { stdout: expected })
+  expect_output(input, expected)
 }
