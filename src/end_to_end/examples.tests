@@ -1,18 +1,34 @@
 // The scenarios in examples/.
-import server/scenarios { run_command, write_file }
+import server/scenarios { CommandResult, run_command, write_file }
 import ../main { with_tool }
 
 const stale_example: [u8] = embed "../../examples/stale.mesh"
 const chaos_example: [u8] = embed "../../examples/chaos.mesh"
 
-test "the examples do what they say" with scenarios {
+test "in stale.mesh, a restarted router turns down an old route" with scenarios {
+  expected = """
+    [22.230s] settled in 0.230s: 3 pairs connected and reachable, 0 cut off
+    [22.230s] C -> B -> A: delivered
+    [31.230s] B: lost, B has no route
+    [31.230s] C -> B: lost, B has no route
+    [61.800s] settled in 8.570s: 3 pairs connected and reachable, 0 cut off
+    [61.800s] B -> C -> A: delivered
+    [61.800s] routes
+    router  to  via  cost  seqno
+    B       A   C      10      1
+    B       C   C       1      0
+    [61.800s] no loops in 165 events
+
+    """
+
   with_tool(() => {
     write_file("stale.mesh", stale_example)
-    stale = run_command("stale.mesh")
-    expect stale.exit_code == 0
-    expect stale.stdout.contains("[31.230s] B: lost, B has no route\n[31.230s] C -> B: lost")
-    expect stale.stdout.contains("B -> C -> A: delivered")
+    expect run_command("stale.mesh") == CommandResult { stdout: expected }
+  })
+}
 
+test "in chaos.mesh, the network is whole again at the end" with scenarios {
+  with_tool(() => {
     write_file("chaos.mesh", chaos_example)
     expect run_command("chaos.mesh").stdout.contains("15 pairs connected and reachable, 0 cut off")
   })

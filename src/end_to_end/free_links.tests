@@ -105,3 +105,33 @@ test "a link that costs 0 can lose everything" with scenarios {
 
   expect_output(input, expected)
 }
+
+test "a circle of free links gives up a router that it's cut off from" with scenarios {
+  input = """
+    link A B 0
+    link B C 0
+    link C A 0
+    link A D
+    settle
+    fail A D
+    trace routes
+    settle
+    path B D
+    """
+
+  expected = """
+    [22.230s] settled in 0.230s: 6 pairs connected and reachable, 0 cut off
+    [36.220s] A has no route to D
+    [36.230s] B has no route to D
+    [36.230s] C has no route to D
+    [36.330s] D has no route to A
+    [36.330s] D has no route to B
+    [36.330s] D has no route to C
+    [58.330s] settled in 14.100s: 3 pairs connected and reachable, 3 cut off
+    [58.330s] B: lost, B has no route
+    [58.330s] no loops in 197 events
+
+    """
+
+  expect_output(input, expected)
+}

@@ -29,6 +29,20 @@ test "a cost that's out of range is refused" with scenarios {
   )
 }
 
+test "a link after another command is refused" with scenarios {
+  expect_refusal(
+    "link A B\nsettle\nlink B C\n",
+    "line 3: links have to come before the other commands",
+  )
+}
+
+test "a range with three dots is refused" with scenarios {
+  expect_refusal(
+    "link A B\ndelay 0s...8s\nrun 1s\n",
+    "line 2: expected a range such as 0s..8s, but found 0s...8s",
+  )
+}
+
 test "a flow from a router to itself is refused" with scenarios {
   expect_refusal(
     "link A B\nwatch\nsettle\noutages A A\n",

@@ -62,3 +62,58 @@ test "seed 7 gives the recorded run under chaos and every message fault" with sc
 
   expect_output(triangle + commands, expected, args: "--seed 7")
 }
+
+test "a message that's overtaken doesn't take a route away" with scenarios {
+  input = """
+    link A B
+    delay 6s A B
+    run 1s
+    delay 0s A B
+    trace routes
+    run 10s
+    path B A
+    """
+
+  expected = """
+    [4.120s] B reaches A via A (cost 1, seqno 0)
+    [4.230s] A reaches B via B (cost 1, seqno 0)
+    [11.000s] B -> A: delivered
+    [11.000s] no loops in 18 events
+
+    """
+
+  expect_output(input, expected)
+}
+
+test "settling waits for a crashed router's late messages, and their routes to go" with scenarios {
+  input = """
+    link A B
+    link B C
+    settle
+    delay 1m B C
+    repeat 100% B C
+    run 4s
+    crash B
+    trace routes
+    settle
+    path C A
+    """
+
+  expected = """
+    [22.230s] settled in 0.230s: 3 pairs connected and reachable, 0 cut off
+    [36.330s] C has no route to A
+    [36.330s] C has no route to B
+    [40.330s] A has no route to B
+    [40.330s] A has no route to C
+    [84.230s] C reaches A via B (cost 2, seqno 0)
+    [84.230s] C reaches B via B (cost 1, seqno 0)
+    [100.330s] C has no route to A
+    [100.330s] C has no route to B
+    [122.330s] settled in 74.100s: 0 pairs connected and reachable, 1 cut off
+    [122.330s] C: lost, C has no route
+    [122.330s] no loops in 117 events
+
+    """
+
+  expect_output(input, expected)
+}

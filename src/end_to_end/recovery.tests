@@ -197,3 +197,33 @@ test "a ring in which nothing is broken recovers under uneven delays" with scena
     expect run.exit_code == 0 and run.stdout.contains(": 0 of 380 flows, 100.00% available\n")
   })
 }
+
+test "a router keeps its next hop when an equal route comes back" with scenarios {
+  input = """
+    link A C
+    link A B
+    link B D
+    link C D
+    settle
+    path A D
+    fail A C
+    settle
+    path A D
+    restore A C
+    settle
+    path A D
+    """
+
+  expected = """
+    [22.230s] settled in 0.230s: 6 pairs connected and reachable, 0 cut off
+    [22.230s] A -> C -> D: delivered
+    [58.690s] settled in 14.460s: 6 pairs connected and reachable, 0 cut off
+    [58.690s] A -> B -> D: delivered
+    [82.910s] settled in 2.220s: 6 pairs connected and reachable, 0 cut off
+    [82.910s] A -> B -> D: delivered
+    [82.910s] no loops in 308 events
+
+    """
+
+  expect_output(input, expected)
+}

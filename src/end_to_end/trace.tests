@@ -86,3 +86,45 @@ test "a route isn't traced again when its next hop finds another as cheap" with 
     expect trace.count("Y reaches T") == 0
   })
 }
+
+test "healing is traced, and a second failure or crash isn't" with scenarios {
+  input = """
+    link A B
+    link B C
+    settle
+    trace routes
+    restore A B
+    fail A B
+    fail B A
+    crash C
+    crash C
+    run 1s
+    heal
+    trace off
+    settle
+    routes
+    """
+
+  expected = """
+    [22.230s] settled in 0.230s: 3 pairs connected and reachable, 0 cut off
+    [22.230s] link A B fails
+    [22.230s] C crashes
+    [22.230s] C has no route to A
+    [22.230s] C has no route to B
+    [23.230s] link A B is restored
+    [23.230s] C restarts
+    [45.570s] settled in 0.340s: 3 pairs connected and reachable, 0 cut off
+    [45.570s] routes
+    router  to  via  cost  seqno
+    A       B   B       1      0
+    A       C   B       2      0
+    B       A   A       1      0
+    B       C   C       1      0
+    C       A   B       2      0
+    C       B   B       1      0
+    [45.570s] no loops in 112 events
+
+    """
+
+  expect_output(input, expected)
+}
