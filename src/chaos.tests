@@ -1,13 +1,14 @@
 import ./faults { Delay }
-import ./fixtures { topology_of }
+import ./fixtures { simulator_of, triangle }
 import ./observer { Happening, Observer }
 import ./reachability { Settled, settle }
 import ./routes { RouterId }
 import ./safety { LinkCost }
 
 test "a ring settles after chaos, and is whole again once it's healed" (seed: u32) {
-  ring = topology_of(5, [(0, 1, 1), (1, 2, 1), (2, 3, 3), (3, 4, 1), (4, 0, 1), (1, 3, 9)])
-  var simulator = Simulator.new(ring, seed), chaos = Chaos.new(random.new(seed))
+  var simulator =
+    simulator_of(5, [(0, 1, 1), (1, 2, 1), (2, 3, 3), (3, 4, 1), (4, 0, 1), (1, 3, 9)], seed)
+  var chaos = Chaos.new(random.new(seed))
   simulator.set_fault_everywhere(:lose(20))
   simulator.set_fault_everywhere(:repeat(20))
   simulator.set_fault_everywhere(:delay(Delay { shortest: 0s, longest: 10s }))
@@ -20,24 +21,19 @@ test "a ring settles after chaos, and is whole again once it's healed" (seed: u3
   expect settle(edit simulator) is Settled { connected_pairs: 10, separated_pairs: 0, .. }
 }
 
-// Three routers that are all linked, with failures and repairs traced.
-fn traced_triangle() -> Simulator {
-  var simulator = Simulator.new(topology_of(3, [(0, 1, 1), (1, 2, 1), (0, 2, 1)]), seed: 0)
-  simulator.detail = :routes
-  simulator
-}
-
-fn upheavals() -> List<Happening> {
+// The failures and repairs that have been traced so far.
+fn traced_upheavals() -> List<Happening> {
   Observer.note.calls
     .map(call => call.args.happening)
     .filter(happening => happening is not :route_changed(_, _, _))
 }
 
 test "chaos breaks and repairs every link and router, and counts what it broke" {
-  var simulator = traced_triangle(), chaos = Chaos.new(random.new(each(1, 2, 3)))
+  var simulator = triangle(), chaos = Chaos.new(random.new(each(1, 2, 3)))
+  simulator.detail = :routes
   damage = chaos.run(edit simulator, 20m)
 
-  seen = upheavals()
+  seen = traced_upheavals()
   expect damage.link_failures == seen.count(happening => happening is :link_changed(_, _, false))
   expect damage.crashes == seen.count(happening => happening is :crashed(_))
   for (a, b) in [(0, 1), (1, 2), (0, 2)] {
@@ -48,11 +44,10 @@ test "chaos breaks and repairs every link and router, and counts what it broke" 
 }
 
 test "chaos keeps about a fifth of the network down" {
-  var simulator = traced_triangle()
+  var simulator = triangle()
   var chaos = Chaos.new(random.new(1))
   var links_down = 0
   var routers_down = 0
-  simulator.detail = :off
   for _ in 0..500 {
     _ = chaos.run(edit simulator, 10s)
     links_down += [(0, 1), (1, 2), (0, 2)].count(((a, b)) => not simulator.is_link_up(a, b))
@@ -63,11 +58,12 @@ test "chaos keeps about a fifth of the network down" {
 }
 
 test "healing touches only what's down" {
-  var simulator = traced_triangle()
+  var simulator = triangle()
+  simulator.detail = :routes
   simulator.set_link(2, 0, is_up: false)
   simulator.crash(1)
   heal(edit simulator)
-  expect upheavals()[2..] == [:link_changed(0, 2, true), :restarted(1)]
+  expect traced_upheavals()[2..] == [:link_changed(0, 2, true), :restarted(1)]
 }
 
 test "with free links, each change of route is one that the trace can show" (seed: u32) {
@@ -75,7 +71,7 @@ test "with free links, each change of route is one that the trace can show" (see
   links = [(0, 1), (1, 2), (2, 3), (3, 4), (4, 0), (1, 3), (0, 2)].map(
     ((a, b)) => (RouterId(a), RouterId(b), LinkCost([0, 0, 1, 2][rng.below(4)]))
   )
-  var simulator = Simulator.new(topology_of(5, links), seed)
+  var simulator = simulator_of(5, links, seed)
   simulator.set_fault_everywhere(:lose(20))
   simulator.set_fault_everywhere(:delay(Delay { shortest: 0s, longest: 2s }))
   simulator.detail = :routes

@@ -2,6 +2,7 @@
 // Here is what they share, and the tests of how a run ends when a rule is broken.
 import system { FakeLog }
 import server/scenarios { CommandResult, run_command }
+import ./fixtures { line_of_three }
 import ./simulator { fail_one_way, plant_route }
 
 pub fn with_tool(scene: fn()) { scenarios.run(main, autostart: false, scene) }
@@ -13,17 +14,13 @@ pub fn expect_output(input: Str, expected: Str, exit_code: u8 = 0, args: Str = "
   })
 }
 
-pub const triangle = "link A B\nlink B C\nlink A C 5\n"
+pub const abc_links = "link A B\nlink B C\nlink A C 5\n"
 
 pub fn ring_of_twenty() -> Text {
   List.filled_by(20, id => "link {id} {(id + 1) % 20}\n").join("")
 }
 
 // No scenario can break a rule, so these tests tamper with the simulator and then call `play`.
-fn line_of_three() -> Simulator {
-  Simulator.new(scenario.parse("link A B\nlink B C").topology, 1)
-}
-
 test "a loop ends the run with exit code 1, whichever command is running" with Log = FakeLog {} {
   command = each(Command.run(1m), :settle, :chaos(1ms))
   var simulator = line_of_three()
@@ -32,7 +29,7 @@ test "a loop ends the run with exit code 1, whichever command is running" with L
   plant_route(edit simulator, 1, 0, next_hop: 2)
 
   expect play(edit simulator, [command, :routes(none)], 1) == 1
-  expect Log.lines == ["mesh: at 0.230s, packets for A go in a loop: C -> B -> C"]
+  expect Log.lines == ["mesh: at 0.230s, packets for r0 go in a loop: r2 -> r1 -> r2"]
   expect Console.print never called
 }
 
@@ -41,7 +38,7 @@ test "a network that doesn't recover ends the run with exit code 1" with Log = F
   fail_one_way(edit simulator, from: 1, to: 0)
 
   expect play(edit simulator, [:settle, :routes(none)], 1) == 1
-  expect Log.lines == ["mesh: at 22.120s, A can't reach B, though they're connected"]
+  expect Log.lines == ["mesh: at 22.120s, r0 can't reach r1, though they're connected"]
   expect Console.print never called
 }
 

@@ -1,7 +1,6 @@
 import random
 import ./chaos { Chaos }
-import ./fixtures { topology_of }
-import ./simulator { Simulator }
+import ./fixtures { simulator_of }
 
 test availability {
   0, 0                 => 10_000
@@ -14,8 +13,8 @@ test availability {
 
 // Five routers, and so twenty flows, with many ties among them.
 fn after_chaos(seed: u32) -> (Watch, Duration) {
-  ring = topology_of(5, [(0, 1, 1), (1, 2, 1), (2, 3, 1), (3, 4, 1), (4, 0, 1)])
-  var simulator = Simulator.new(ring, seed), rng = random.new(seed)
+  var simulator = simulator_of(5, [(0, 1, 1), (1, 2, 1), (2, 3, 1), (3, 4, 1), (4, 0, 1)], seed)
+  var rng = random.new(seed)
   simulator.run_for(rng.below(3) * 200ms)
   simulator.start_watching()
   duration = rng.below(60) * 1s

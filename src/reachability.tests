@@ -1,12 +1,8 @@
 import random { Rng }
 import ./faults { Delay, Percent }
-import ./fixtures { each_mix_with_free, topology_of }
+import ./fixtures { each_mix_with_free, line_of_three, linked_pair, simulator_of, triangle }
 import ./safety { LinkCost }
 import ./simulator { hang, would_be_at_rest }
-
-fn line_of_three() -> Simulator {
-  Simulator.new(topology_of(3, [(0, 1, 1), (1, 2, 1)]), seed: 0)
-}
 
 test "a journey says where a packet stops, and why" {
   var simulator = line_of_three()
@@ -102,11 +98,6 @@ test "a missing route, a leftover one and a network that stays busy are all repo
   expect settle_within(edit simulator, 1s) fails :still_busy
 }
 
-// Three routers that are all linked, and haven't sent anything yet.
-fn triangle() -> Simulator {
-  Simulator.new(topology_of(3, [(0, 1, 1), (1, 2, 1), (0, 2, 1)]), seed: 0)
-}
-
 test "a missing route is reported, whichever pair it's for and in either direction" {
   (from, to) = each((0, 1), (1, 0), (0, 2), (2, 0), (1, 2), (2, 1))
   var simulator = triangle()
@@ -119,7 +110,7 @@ test "a missing route is reported, whichever pair it's for and in either directi
 
 test "a leftover route is reported, in either direction" {
   (from, to) = each((0, 1), (1, 0))
-  var simulator = Simulator.new(topology_of(2, [(0, 1, 1)]), seed: 0)
+  var simulator = linked_pair()
   simulator.run_for(10ms)
   simulator.set_fault(:lose(100), from: from, to: to)
   simulator.run_for(1s)
@@ -135,7 +126,7 @@ test "a route that leads over a failed link doesn't count as reaching" {
 }
 
 test "a route that leads to a crashed router doesn't count as reaching" {
-  var simulator = Simulator.new(topology_of(3, [(0, 2, 1), (2, 1, 1), (0, 1, 5)]), seed: 0)
+  var simulator = simulator_of(3, [(0, 2, 1), (2, 1, 1), (0, 1, 5)])
   simulator.run_for(1s)
   simulator.crash(2)
   expect check_pairs(simulator) fails :unreachable(0, 1)
@@ -156,7 +147,7 @@ test "a network isn't settled while a router keeps asking, though no route chang
 
 test "a network on a dearer path isn't at rest, though it's quiet and everyone is reached" {
   // Router 2 never hears from 1, so it keeps to its dear link.
-  var simulator = Simulator.new(topology_of(3, [(0, 1, 1), (1, 2, 1), (0, 2, 5)]), seed: 0)
+  var simulator = triangle(direct_cost: 5)
   simulator.set_fault(:lose(100), from: 1, to: 2)
   simulator.run_for(1m)
   expect check_pairs(simulator) succeeds
@@ -232,8 +223,7 @@ test "after any trouble, a network settles on the cheapest paths" (seed: u32) {
   var rng = random.new(seed)
   size = 2 + rng.below(6)
   var wires = random_wires(size, edit rng), is_running = List.filled(size, true)
-  var simulator =
-    Simulator.new(topology_of(size, wires.map(wire => (wire.a, wire.b, wire.cost))), seed)
+  var simulator = simulator_of(size, wires.map(wire => (wire.a, wire.b, wire.cost)), seed)
   for _ in 0..3 {
     for _ in 0..12 {
       id = rng.below(size)
@@ -271,8 +261,7 @@ test "with no settling, routes end up as the cheapest over links that work both 
   var rng = random.new(seed)
   size = 2 + rng.below(6)
   var wires = random_wires(size, edit rng), is_running = List.filled(size, true)
-  var simulator =
-    Simulator.new(topology_of(size, wires.map(wire => (wire.a, wire.b, wire.cost))), seed)
+  var simulator = simulator_of(size, wires.map(wire => (wire.a, wire.b, wire.cost)), seed)
   for _ in 0..3 {
     var unusable: Set<(RouterId, RouterId)> = Set()
     for edit wire in wires {
@@ -302,8 +291,7 @@ test "routes become the cheapest and stay so, while messages are late or repeate
   var rng = random.new(seed)
   size = 2 + rng.below(14)  // It takes long paths for old news to keep going round.
   var wires = random_wires(size, edit rng, 0.05), is_running = List.filled(size, true)
-  var simulator =
-    Simulator.new(topology_of(size, wires.map(wire => (wire.a, wire.b, wire.cost))), seed)
+  var simulator = simulator_of(size, wires.map(wire => (wire.a, wire.b, wire.cost)), seed)
   for wire in wires {
     for (from, to) in [(wire.a, wire.b), (wire.b, wire.a)] {
       longest = [1s, 5s, 8s, 8s][rng.below(4)]

@@ -1,4 +1,4 @@
-import ./fixtures { topology_of }
+import ./fixtures { triangle }
 import ./outages { Row }
 import ./router { Request }
 import ./tally { Tally }
@@ -21,7 +21,7 @@ test "a delivered message shows how old it is" {
 }
 
 test "the end of chaos lists what's still down" {
-  var simulator = Simulator.new(topology_of(3, [(0, 1, 1), (1, 2, 1), (0, 2, 1)]), seed: 0)
+  var simulator = triangle()
   expect damage(Damage { link_failures: 1, crashes: 2 }, simulator)
     == "chaos ends after 1 link failure and 2 crashes; nothing is down"
 

@@ -1,21 +1,14 @@
 import ./faults { Delay }
-import ./fixtures { topology_of }
+import ./fixtures { line_of_three, linked_pair, simulator_of, triangle }
 import ./monitor { Loop }
 import ./safety { Advert, LinkCost }
-
-// Router 2 reaches 0 through 1, and has a dear link to it as well. It has run for one second.
-fn triangle() -> Simulator {
-  var simulator = Simulator.new(topology_of(3, [(0, 1, 1), (1, 2, 1), (0, 2, 5)]), seed: 0)
-  simulator.run_for(1s)
-  simulator
-}
 
 fn Simulator.next_hop(self, id: RouterId, destination: RouterId) -> RouterId? {
   @route(id, destination)?.next_hop
 }
 
 test "news takes 10ms to cross a link, and waits 100ms at each router" {
-  var simulator = Simulator.new(topology_of(3, [(0, 1, 1), (1, 2, 1)]), seed: 0)
+  var simulator = line_of_three()
   simulator.run_for(110ms)  // The first offers leave now, since the routers first have to be heard.
   simulator.run_for(119ms)
   expect simulator.next_hop(1, 0) == 0 and simulator.next_hop(2, 0) is none
@@ -24,7 +17,8 @@ test "news takes 10ms to cross a link, and waits 100ms at each router" {
 }
 
 test "a failed link is noticed by its silence, and routed around with a fresher number" {
-  var simulator = triangle()
+  var simulator = triangle(direct_cost: 5)
+  simulator.run_for(1s)
   simulator.set_link(0, 1, is_up: false)
   simulator.run_for(13s)
   expect simulator.next_hop(1, 0) == 0
@@ -39,7 +33,8 @@ test "a failed link is noticed by its silence, and routed around with a fresher 
 }
 
 test "routes to a crashed router go away, and come back when it restarts" {
-  var simulator = triangle()
+  var simulator = triangle(direct_cost: 5)
+  simulator.run_for(1s)
   simulator.crash(0)
   simulator.run_for(20s)
   expect simulator.route(1, 0) is none and simulator.route(2, 0) is none
@@ -56,7 +51,7 @@ type Upheaval = crash(Corner) | restart(Corner) | set_link(Corner, is_next: Bool
 type Upheavals = List<Upheaval> where it.size <= 30
 
 test "the trace and the count of events have each real change, and no other" (steps: Upheavals) {
-  var simulator = Simulator.new(topology_of(3, [(0, 1, 1), (1, 2, 1), (0, 2, 1)]), seed: 0)
+  var simulator = triangle()
   simulator.detail = :routes
   var is_running = [true; 3], is_link_up = [true; 3], changes = List<Happening>()
   for step in steps {
@@ -92,7 +87,7 @@ test "the trace and the count of events have each real change, and no other" (st
 
 test "a packet is lost if its link is down when it leaves, or when it arrives" {
   is_up_at_first = each(true, false)
-  var simulator = Simulator.new(topology_of(2, [(0, 1, 1)]), seed: 0)
+  var simulator = linked_pair()
   simulator.run_for(100ms)  // The first offers leave at 110ms.
   simulator.set_link(0, 1, is_up_at_first)
   simulator.run_for(15ms)
@@ -133,8 +128,7 @@ pub fn would_be_at_rest(simulator: Simulator, failed: FailedLinks) -> Bool {
 test "the run stops at the very event that closes a loop, whichever routers it's among" {
   (destination, middle, end) =
     each((0, 1, 2), (0, 2, 1), (1, 0, 2), (1, 2, 0), (2, 0, 1), (2, 1, 0))
-  line = topology_of(3, [(destination, middle, 1), (middle, end, 1)])
-  var simulator = Simulator.new(line, seed: 0)
+  var simulator = simulator_of(3, [(destination, middle, 1), (middle, end, 1)])
   simulator.run_for(229ms)
 
   // Its update is already on its way, and while it's down, no event replaces the planted route.
@@ -148,7 +142,7 @@ test "the run stops at the very event that closes a loop, whichever routers it's
 
 test "a loop is found when a timer closes it" {
   // When router 0 gives up on 1, it turns to 2, whose offer is safe but dearer.
-  var simulator = Simulator.new(topology_of(3, [(0, 1, 2), (1, 2, 1), (0, 2, 5)]), seed: 0)
+  var simulator = simulator_of(3, [(0, 1, 2), (1, 2, 1), (0, 2, 5)])
   simulator.run_for(1s)
   simulator.set_link(0, 1, is_up: false)
   simulator.run_for(15.329s)
@@ -161,7 +155,7 @@ test "a loop is found when a timer closes it" {
 fn delay_of(delay: Duration) -> Fault { :delay(Delay { shortest: delay, longest: delay }) }
 
 test "a fault can be set for one direction of a link" {
-  var simulator = Simulator.new(topology_of(2, [(0, 1, 1)]), seed: 0)
+  var simulator = linked_pair()
   simulator.set_fault(:lose(100), from: 0, to: 1)
   simulator.detail = :messages
   simulator.run_for(1m)
@@ -178,7 +172,7 @@ fn arrivals_at(id: RouterId) -> List<Duration> {
 
 test "each copy of a repeated message arrives after its own delay" (seed: u32) {
   faults = Faults { repeated: 100, delay: Delay { shortest: 1s, longest: 3s } }
-  var simulator = Simulator.new(topology_of(2, [(0, 1, 1)]), seed)
+  var simulator = linked_pair(seed)
   simulator.set_fault(:repeat(faults.repeated), from: 0, to: 1)
   simulator.set_fault(:delay(faults.delay), from: 0, to: 1)
 
@@ -193,7 +187,7 @@ test "each copy of a repeated message arrives after its own delay" (seed: u32) {
 }
 
 test "the last arrival is that of the slowest copy of any message" (seed: u32) {
-  var simulator = Simulator.new(topology_of(2, [(0, 1, 1)]), seed)
+  var simulator = linked_pair(seed)
   simulator.set_fault_everywhere(:repeat(100))
   simulator.set_fault_everywhere(:delay(Delay { shortest: 1s, longest: 3s }))
   simulator.run_for(0s)
@@ -203,7 +197,7 @@ test "the last arrival is that of the slowest copy of any message" (seed: u32) {
 }
 
 test "an update from before a crash doesn't make a restarted router loop" {
-  var simulator = Simulator.new(topology_of(3, [(0, 1, 1), (1, 2, 1)]), seed: 0)
+  var simulator = line_of_three()
   simulator.run_for(1s)
   simulator.set_fault(delay_of(5s), from: 2, to: 1)
   simulator.run_for(4s)
@@ -219,7 +213,7 @@ test "an update from before a crash doesn't make a restarted router loop" {
 
 test "repeated and reordered messages don't multiply along a long line" {
   links = List.filled_by(19, id => (RouterId(id), RouterId(id + 1), LinkCost(1)))
-  var simulator = Simulator.new(topology_of(20, links + [(0, 19, 1)]), seed: 0)
+  var simulator = simulator_of(20, links + [(0, 19, 1)])
   simulator.set_fault_everywhere(:repeat(100))
   simulator.set_fault_everywhere(:delay(Delay { shortest: 0s, longest: 300ms }))
   simulator.run_for(10s)

@@ -1,6 +1,6 @@
 import random { Rng }
 import ./faults { Delay }
-import ./fixtures { each_mix_with_free, topology_of }
+import ./fixtures { each_mix_with_free, simulator_of }
 import ./outages
 import ./reachability { journey }
 import ./report
@@ -8,7 +8,8 @@ import ./safety { LinkCost }
 import ./simulator { next_due }
 import ./tally { Stretch, expect_figures, total }
 
-// Whether a search from one router comes to the other, by the ticket's words.
+// Whether the two are joined by running routers, and by links that haven't failed and lose 100% in
+// neither direction.
 fn are_joined(simulator: Simulator, from: RouterId, to: RouterId) -> Bool {
   var reached: List<RouterId> = [from]
   for _ in 0..simulator.size() {
@@ -65,7 +66,7 @@ fn random_simulator(edit rng: Rng) -> Simulator {
     }
   }
 
-  Simulator.new(topology_of(size, links), rng.below(1000))
+  simulator_of(size, links, rng.below(1000))
 }
 
 fn make_trouble(edit simulator: Simulator, edit rng: Rng) {
@@ -135,7 +136,7 @@ test "`outages` tells of just the flows that were cut off, and their longest tot
   }
 }
 
-// The test above stops at every event, and a scenario doesn't.
+// The comparisons with `path` use `run_and_ask`, which stops at every event. A scenario doesn't.
 test "the figures don't depend on how a run is cut up" (seed: u32) {
   var rng = random.new(seed)
   var whole = random_simulator(edit rng)

@@ -3,19 +3,19 @@ import random
 import time
 import server/scenarios { run_command }
 import ../report
-import ../main { expect_output, ring_of_twenty, triangle, with_tool }
+import ../main { abc_links, expect_output, ring_of_twenty, with_tool }
 
 test "chaos says what it broke, and healing repairs it" with scenarios {
   with_tool(() => {
-    output = run_command("", input: triangle + "chaos 5m\nheal\nsettle").stdout
+    output = run_command("", input: abc_links + "chaos 5m\nheal\nsettle").stdout
     expect output.starts_with("[300.000s] chaos ends after ")
     expect output.contains("3 pairs connected and reachable, 0 cut off")
   })
 }
 
 // The lines of a trace that say what chaos broke or repaired, and when.
-fn upheavals(seed: Int, faults: Str, commands: Str = "chaos 2m") -> List<Text> {
-  run = run_command("--seed={seed}", input: "{triangle}{faults}trace routes\n{commands}")
+fn upheaval_lines(seed: Int, faults: Str, commands: Str = "chaos 2m") -> List<Text> {
+  run = run_command("--seed={seed}", input: "{abc_links}{faults}trace routes\n{commands}")
   expect run.exit_code == 0
   endings = [" fails", " is restored", " crashes", " restarts"]
   run.stdout.lines()
@@ -26,9 +26,9 @@ fn upheavals(seed: Int, faults: Str, commands: Str = "chaos 2m") -> List<Text> {
 test "the seed decides what chaos breaks, and message faults don't" with scenarios {
   with_tool(() => {
     seeds = [-1, 0, 1, 2, 3, 1 << 32]
-    runs = seeds.map(seed => upheavals(seed, ""))
+    runs = seeds.map(seed => upheaval_lines(seed, ""))
     expect Set.of(runs).size == seeds.size
-    expect runs == seeds.map(seed => upheavals(seed, "lose 30%\nrepeat 30%\ndelay 0s..5s\n"))
+    expect runs == seeds.map(seed => upheaval_lines(seed, "lose 30%\nrepeat 30%\ndelay 0s..5s\n"))
   })
 }
 
@@ -65,7 +65,7 @@ fn time_of(line: Str) -> Duration {
 fn chaos_pieces(seed: u32) -> List<Duration> {
   var rng = random.new(seed), ends: List<Duration> = [0s, 0s, 30s]
   for _ in 0..rng.below(10) { ends.push(rng.below(30_000_000) * 1us) }
-  for line in upheavals(seed, "", "chaos 30s") {
+  for line in upheaval_lines(seed, "", "chaos 30s") {
     ends.push(max(time_of(line) + (rng.below(3) - 1) * 1us, 0s))
   }
 
@@ -75,7 +75,7 @@ fn chaos_pieces(seed: u32) -> List<Duration> {
 
 fn run_with_faults(seed: u32, commands: Str) -> List<Text> {
   setup = "lose 20%\nrepeat 20%\ndelay 0s..2s\ntrace messages\nwatch\n"
-  run = run_command("--seed={seed}", input: "{triangle}{setup}{commands}routes\noutages all")
+  run = run_command("--seed={seed}", input: "{abc_links}{setup}{commands}routes\noutages all")
   expect run.exit_code == 0
   run.stdout.lines().filter(line => not line.contains("] chaos ends ")).map(line => "{line}")
 }
@@ -89,7 +89,7 @@ test "splitting a chaos changes no failure, repair, message or route" (seed: u32
 
 test "time between one chaos and the next only puts off what's to come" (seed: u32) with scenarios {
   with_tool(() => {
-    whole = upheavals(seed, "", "chaos 30s")
+    whole = upheaval_lines(seed, "", "chaos 30s")
     var commands = "", expected = List<Text>(), done = 0s
     for gaps, piece in chaos_pieces(seed) {
       commands.add("chaos {piece.micros()}us\nrun 3s\n")
@@ -102,6 +102,6 @@ test "time between one chaos and the next only puts off what's to come" (seed: u
       done += piece
     }
 
-    expect upheavals(seed, "", commands) == expected
+    expect upheaval_lines(seed, "", commands) == expected
   })
 }

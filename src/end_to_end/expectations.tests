@@ -1,6 +1,6 @@
 // `expect recovery`.
 import server/scenarios { run_command }
-import ../main { expect_output, triangle, with_tool }
+import ../main { abc_links, expect_output, with_tool }
 
 test "a missed expectation is reported, and the run goes on to exit with 3" with scenarios {
   commands = """
@@ -35,7 +35,7 @@ test "a missed expectation is reported, and the run goes on to exit with 3" with
 
     """
 
-  expect_output(triangle + commands, expected, exit_code: 3)
+  expect_output(abc_links + commands, expected, exit_code: 3)
 }
 
 test "an outage that's still going on is compared to the microsecond" with scenarios {
@@ -46,7 +46,7 @@ test "an outage that's still going on is compared to the microsecond" with scena
     """
 
   with_tool(() => {
-    run = run_command("", input: triangle + commands)
+    run = run_command("", input: abc_links + commands)
     expect run.exit_code == 3 and run.stdout.contains(expected)
   })
 }

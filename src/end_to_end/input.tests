@@ -1,6 +1,6 @@
 // Which scenarios are refused, and which only look as if they might be.
 import server/scenarios { CommandResult, run_command, write_file }
-import ../main { expect_output, triangle, with_tool }
+import ../main { abc_links, expect_output, with_tool }
 
 fn refusal(message: Str) -> CommandResult {
   CommandResult { exit_code: 2, stderr: "mesh: {message}\n" }
@@ -12,7 +12,7 @@ fn expect_refusal(input: Str, message: Str) {
 
 test "bad input is refused before anything runs" with scenarios {
   with_tool(() => {
-    expect run_command("", input: triangle + "settle\ncrash D")
+    expect run_command("", input: abc_links + "settle\ncrash D")
       == refusal("line 5: there's no router called D")
     expect run_command("", input: "# Nothing.") == refusal("the scenario is empty")
     expect run_command("missing") == refusal("\"missing\": no such file or folder")

@@ -1,6 +1,6 @@
 // `lose`, `repeat` and `delay`, and the seed that drives them.
 import server/scenarios { run_command }
-import ../main { expect_output, triangle, with_tool }
+import ../main { abc_links, expect_output, with_tool }
 
 test "a delay and a repeat apply only in the direction that's named" with scenarios {
   input = "link A B\ndelay 50ms A B\nrepeat 100% A B\ntrace messages\nrun 170ms\nfail A B"
@@ -25,13 +25,13 @@ test "settling switches off every message fault" with scenarios {
   fault = each("lose 100%", "repeat 100%", "delay 1s", "repeat 100% C A")
   rest = "\ntrace messages\nsettle\nrun 10s"
   with_tool(() => {
-    expect run_command("", input: triangle + fault + rest)
-      == run_command("", input: triangle + rest)
+    expect run_command("", input: abc_links + fault + rest)
+      == run_command("", input: abc_links + rest)
   })
 }
 
 test "the seed decides the run" with scenarios {
-  input = triangle + "lose 50%\nrepeat 50% A B\ndelay 0s..5s\nrun 2m\nroutes\nsettle\n"
+  input = abc_links + "lose 50%\nrepeat 50% A B\ndelay 0s..5s\nrun 2m\nroutes\nsettle\n"
   with_tool(() => {
     first = run_command("--seed 7", input: input)
     expect first.exit_code == 0 and first == run_command("--seed 7", input: input)
@@ -40,7 +40,7 @@ test "the seed decides the run" with scenarios {
 }
 
 test "every seed has its own message faults, and the default is 1" with scenarios {
-  input = triangle + "delay 0s..5s\ntrace routes\nrun 10s\n"
+  input = abc_links + "delay 0s..5s\ntrace routes\nrun 10s\n"
   with_tool(() => {
     seeds = [-1, 0, 1, 2, 3, 1 << 32, 1 << 33]
     runs = seeds.map(seed => run_command("--seed={seed}", input: input).stdout)
@@ -60,7 +60,7 @@ test "seed 7 gives the recorded run under chaos and every message fault" with sc
 
     """
 
-  expect_output(triangle + commands, expected, args: "--seed 7")
+  expect_output(abc_links + commands, expected, args: "--seed 7")
 }
 
 test "a message that's overtaken doesn't take a route away" with scenarios {

@@ -1,7 +1,7 @@
 // `watch` and `outages`.
 import random
 import server/scenarios { run_command }
-import ../main { expect_output, triangle, with_tool }
+import ../main { abc_links, expect_output, with_tool }
 
 test "an outage is neither made nor broken by a state that lasts no time" with scenarios {
   commands = """
@@ -45,7 +45,7 @@ test "an outage is neither made nor broken by a state that lasts no time" with s
 
     """
 
-  expect_output(triangle + commands, expected)
+  expect_output(abc_links + commands, expected)
 }
 
 test "outages are added and ranked exactly, and only cut when they're printed" with scenarios {
@@ -64,7 +64,7 @@ test "outages are added and ranked exactly, and only cut when they're printed" w
 
     """
 
-  with_tool(() => expect run_command("", input: triangle + commands).stdout.starts_with(expected))
+  with_tool(() => expect run_command("", input: abc_links + commands).stdout.starts_with(expected))
 }
 
 test "ten rows are shown unless all are asked for, and a new watch forgets no miss" with scenarios {
@@ -234,7 +234,7 @@ test "a one-way link joins nobody, until settling mends it" with scenarios {
 
     """
 
-  expect_output(triangle + commands, expected)
+  expect_output(abc_links + commands, expected)
 }
 
 test "a network that was split all hour isn't just called available" with scenarios {
@@ -330,7 +330,7 @@ fn without_answers(output: Str) -> List<Text> {
 
 test "watching changes no route, message or count of events" (seed: u32) with scenarios {
   var rng = random.new(seed)
-  var plain = triangle + "trace messages\n", watched = triangle + "trace messages\nwatch\n"
+  var plain = abc_links + "trace messages\n", watched = abc_links + "trace messages\nwatch\n"
   for _ in 0..10 {
     trouble = troubles[rng.below(troubles.size)]
     plain.add("{trouble}\n")

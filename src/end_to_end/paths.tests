@@ -1,6 +1,6 @@
 // Where `path` says that a packet stops.
 import server/scenarios
-import ../main { expect_output, triangle }
+import ../main { abc_links, expect_output }
 
 test "a path stops at a direction that loses everything, until routes avoid it" with scenarios {
   commands = """
@@ -29,7 +29,7 @@ test "a path stops at a direction that loses everything, until routes avoid it" 
 
     """
 
-  expect_output(triangle + commands, expected)
+  expect_output(abc_links + commands, expected)
 }
 
 test "a path reports a failed link, then total loss, then a crashed router" with scenarios {

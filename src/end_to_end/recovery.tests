@@ -1,6 +1,6 @@
 // How routes recover from failed links, crashes, one-way links and late messages.
 import server/scenarios { CommandResult, run_command, write_file }
-import ../main { expect_output, ring_of_twenty, triangle, with_tool }
+import ../main { abc_links, expect_output, ring_of_twenty, with_tool }
 
 test "a failed link is routed around" with scenarios {
   commands = "settle\npath C A\nfail A B\npath C A\nsettle\npath B A\nroutes\n"
@@ -22,7 +22,7 @@ test "a failed link is routed around" with scenarios {
 
     """
 
-  expect_output(triangle + commands, expected)
+  expect_output(abc_links + commands, expected)
 }
 
 test "a restored link is used again" with scenarios {
@@ -48,7 +48,7 @@ test "a restored link is used again" with scenarios {
 
     """
 
-  expect_output(triangle + commands, expected)
+  expect_output(abc_links + commands, expected)
 }
 
 test "a crashed router is cut off, and comes back with no routes" with scenarios {
@@ -68,7 +68,7 @@ test "a crashed router is cut off, and comes back with no routes" with scenarios
     """
 
   with_tool(() => {
-    write_file("crash.mesh", triangle + commands)
+    write_file("crash.mesh", abc_links + commands)
     expect run_command("crash.mesh") == CommandResult { stdout: expected }
   })
 }
@@ -106,7 +106,7 @@ test "a restarted router hears nobody, so its neighbors stop routing through it"
 
     """
 
-  expect_output(triangle + commands, expected)
+  expect_output(abc_links + commands, expected)
 }
 
 test "a restarted router is heard as soon as its first update arrives" with scenarios {
@@ -134,7 +134,7 @@ test "a restarted router is heard as soon as its first update arrives" with scen
 
     """
 
-  expect_output(triangle + commands, expected)
+  expect_output(abc_links + commands, expected)
 }
 
 test "a router beside a one-way link takes a dearer path that works both ways" with scenarios {
