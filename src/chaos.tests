@@ -1,9 +1,9 @@
 import ./faults { Delay }
 import ./fixtures { simulator_of, triangle }
 import ./observer { Happening, Observer }
-import ./reachability { Settled, settle }
 import ./routes { RouterId }
 import ./safety { LinkCost }
+import ./settling { Settled, settle }
 
 test "a ring settles after chaos, and is whole again once it's healed" (seed: u32) {
   var simulator =
@@ -18,7 +18,7 @@ test "a ring settles after chaos, and is whole again once it's healed" (seed: u3
   expect settle(edit simulator) succeeds
 
   heal(edit simulator)
-  expect settle(edit simulator) is Settled { connected_pairs: 10, separated_pairs: 0, .. }
+  expect settle(edit simulator) is Settled { connected_pairs: 10, cut_off_pairs: 0, .. }
 }
 
 // The failures and repairs that have been traced so far.

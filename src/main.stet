@@ -7,12 +7,13 @@ import io
 import random
 import system
 import ./chaos { Chaos, heal }
+import ./forwarding
 import ./monitor { Loop }
 import ./observer { Happening, Observer }
 import ./outages
-import ./reachability { Unsettled }
 import ./report
 import ./scenario { Command }
+import ./settling { Unsettled }
 import ./simulator { Simulator }
 import ./watch { Watch }
 
@@ -26,7 +27,7 @@ Options is cli.Cli { file as "FILE" }
 
 // Returns false if the command is an expectation, and it's missed.
 fn perform(edit simulator: Simulator, command: Command, edit chaos: Chaos) -> Bool {
-  claim fails == (Simulator.check failed _ or reachability.settle failed _)
+  claim fails == (Simulator.check failed _ or settling.settle failed _)
   claim if succeeds { result == not (outages.miss returned some(_)) }
   claim if command is :watch | :outages(_, _) | :expect_recovery(_, _) {
     simulator.is_same_but_for_watch(old simulator) and identical(chaos, old chaos)
@@ -46,7 +47,7 @@ fn perform(edit simulator: Simulator, command: Command, edit chaos: Chaos) -> Bo
     }
     :heal => heal(edit simulator)
     :settle => {
-      settled = reachability.settle(edit simulator)
+      settled = settling.settle(edit simulator)
       say(simulator.now, report.settled(settled))
     }
     :routes(only) => {
@@ -54,7 +55,7 @@ fn perform(edit simulator: Simulator, command: Command, edit chaos: Chaos) -> Bo
       say(simulator.now, "routes\n{report.route_table(simulator, routers)}")
     }
     :path(from, to) => {
-      journey = reachability.journey(simulator, from, to)
+      journey = forwarding.journey(simulator, from, to)
       say(simulator.now, report.journey(journey, simulator.topology.names))
     }
     :watch => simulator.start_watching()
@@ -94,7 +95,7 @@ fn play(edit simulator: Simulator, commands: [Command], seed: Int) -> u8
   // Nothing on the way here swallows a loop, and no event follows one.
   claim before Simulator.check(_, _) { Simulator.check never failed }
   claim result
-    == if Simulator.check failed _ or reachability.settle failed _ {
+    == if Simulator.check failed _ or settling.settle failed _ {
       1
     } else if outages.miss returned some(_) {
       3

@@ -2,10 +2,11 @@
 import random { Rng }
 import ./faults { Delay }
 import ./fixtures { each_mix_with_free, simulator_of }
+import ./forwarding { journey }
 import ./network { FailedLinks }
-import ./reachability { journey, settle }
 import ./routes { RouterId }
 import ./safety { LinkCost }
+import ./settling { settle }
 import ./simulator { Simulator, would_be_at_rest }
 
 // A wire is up if it works both ways.

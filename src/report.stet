@@ -1,13 +1,14 @@
 // Puts what the simulator knows into words.
 import unicode
 import ./chaos { Damage }
+import ./forwarding { Journey }
 import ./monitor { Loop }
-import ./reachability { Journey, Settled, Unsettled }
 import ./observer { Happening }
 import ./outages { CutOff, Miss, Summary }
 import ./router { Packet }
 import ./routes { RouterId }
 import ./safety { Advert }
+import ./settling { Settled, Unsettled }
 import ./simulator { Simulator }
 import ./watch { Flow }
 
@@ -98,7 +99,7 @@ pub fn recovery(only: Flow?, limit: Duration, miss: Miss?, names: [Text]) -> Tex
 pub fn settled(settled: Settled) -> Text {
   connected = settled.connected_pairs.with_noun("pair", "pairs")
   "settled in {seconds(settled.took)}: {connected} connected and reachable, "
-    + "{settled.separated_pairs.with_commas()} cut off"
+    + "{settled.cut_off_pairs.with_commas()} cut off"
 }
 
 pub fn damage(damage: Damage, simulator: Simulator) -> Text {

@@ -1,6 +1,7 @@
 // Keeps a tally for every flow. The simulator says what has changed, and just before its clock
 // moves, the flows that depend on that are looked at again.
-import ./reachability { JourneyEnd, connected_to, step }
+import ./connectivity { connected_to }
+import ./forwarding { JourneyEnd, step }
 import ./routes { RouterId }
 import ./simulator { Simulator }
 import ./tally { State, Tally }

@@ -1,8 +1,8 @@
 import random { Rng }
 import ./faults { Delay }
 import ./fixtures { each_mix_with_free, simulator_of }
+import ./forwarding { journey }
 import ./outages
-import ./reachability { journey }
 import ./report
 import ./safety { LinkCost }
 import ./simulator { next_due }
