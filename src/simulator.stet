@@ -162,6 +162,8 @@ pub fn Simulator.run_for(edit self, duration: Duration) {
 fn Simulator.advance_to(edit self, time: Duration) {
   claim @is_same_but_for_watch(Simulator { ..old self, now: time })
 
+  // The watch reads the whole simulator, so it can't be edited while it's a part of that. Moving it
+  // out and back copies nothing.
   if time > @now and @watch.take() is some(taken) {
     var watch = taken
     watch.catch_up(self)
