@@ -3,14 +3,11 @@
 # The grid goes through it again with half of its links free, and with all of them. So do 100
 # routers that are all linked for free.
 set -eu
+. "$(dirname "$0")/helpers.sh"
 
-awk 'BEGIN {
-  for (id = 0; id < 100; id++) {
-    if (id % 10 > 0) print "link", id - 1, id, 1 + id * 7 % 9
-    if (id >= 10) print "link", id - 10, id, 1 + id * 5 % 9
-  }
-}' > grid
-awk 'BEGIN { for (id = 0; id < 200; id++) print "link", id, (id + 1) % 200 }' > ring
+# The grid's costs are from 1 to 9, in one pattern along its rows and another down its columns.
+grid_links | awk '{ print $0, 1 + $3 * ($3 - $2 == 1 ? 7 : 5) % 9 }' > grid
+ring_links 200 > ring
 printf '%s\n' settle 'lose 20%' 'repeat 20%' 'delay 0s..5s' 'chaos 2m' settle heal settle > trouble
 
 # Takes a network's file, and its number of pairs of routers.

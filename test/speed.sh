@@ -2,17 +2,18 @@
 # An event should cost about the same for each router in the network, however many links a router
 # has. Each network is compared with a ring, in processor time, so a slow machine passes too.
 set -eu
+. "$(dirname "$0")/helpers.sh"
 
 # Takes the number of routers, and reads their links. Prints the nanoseconds that an event takes for
 # each router.
 pace() {
   { cat; printf '%s\n' settle 'crash 1' settle heal settle; } > scenario
-  ("$PROGRAM" scenario > out && times > used) || exit 1
+  micros=$(timed_run scenario out) || exit 1
   events=$(sed -n 's/.*no loops in \(.*\) events/\1/p' out | tr -d ,)
-  awk -F '[ms]' -v work=$((events * $1)) 'NR == 2 { print int(($1 * 60 + $2) * 1e9 / work) }' used
+  echo $((micros * 1000 / (events * $1)))
 }
 
-ring=$(awk 'BEGIN { for (id = 0; id < 150; id++) print "link", id, (id + 1) % 150 }' | pace 150)
+ring=$(ring_links 150 | pace 150)
 
 # Takes a name and the number of routers, and reads their links.
 keeps_pace() {

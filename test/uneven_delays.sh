@@ -2,14 +2,10 @@
 # While messages are only late or repeated, a ring of 20 and a 10 by 10 grid have ten minutes to
 # recover. After that no route may change, and `settle` has to find them the cheapest already.
 set -eu
+. "$(dirname "$0")/helpers.sh"
 
-awk 'BEGIN { for (id = 0; id < 20; id++) print "link", id, (id + 1) % 20 }' > ring
-awk 'BEGIN {
-  for (id = 0; id < 100; id++) {
-    if (id % 10 > 0) print "link", id - 1, id
-    if (id >= 10) print "link", id - 10, id
-  }
-}' > grid
+ring_links 20 > ring
+grid_links > grid
 
 # Takes the commands that make the trouble.
 recovers() {
