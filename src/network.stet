@@ -3,7 +3,8 @@
 // in any order and with any clock.
 part at_rest
 
-import ./router { Link, Packet, Router, Saved }
+import ./messages { Packet }
+import ./router { Link, Router, Saved }
 import ./routes { Route, RouterId, Stamp }
 import ./safety { Advert, is_safe }
 

@@ -1,5 +1,5 @@
 // How the simulator shows what happens, as it happens.
-import ./router { Packet }
+import ./messages { Packet }
 import ./routes { Route, RouterId }
 
 pub type Happening =

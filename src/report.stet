@@ -2,10 +2,10 @@
 import unicode
 import ./chaos { Damage }
 import ./forwarding { Journey }
+import ./messages { Packet }
 import ./monitor { Loop }
 import ./observer { Happening }
 import ./outages { CutOff, Miss, Summary }
-import ./router { Packet }
 import ./routes { RouterId }
 import ./safety { Advert }
 import ./settling { Settled, Unsettled }

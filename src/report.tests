@@ -1,6 +1,6 @@
 import ./fixtures { triangle }
+import ./messages { Request }
 import ./outages { Row }
-import ./router { Request }
 import ./tally { Tally }
 import ./watch { Flow }
 

@@ -1,6 +1,7 @@
 // The rules that one router follows. It has no clock, disk or radio of its own: the caller passes
 // in the time, and after each call has to save `saved()` before it sends what was returned.
-import ./routes { Adverts, Entry, Neighbor, RouterId, Stamp, is_as_strict }
+import ./messages { Packet, Request }
+import ./routes { Adverts, Entry, Neighbor, RouterId, Stamp, choose_routes, is_as_strict }
 import ./safety { Advert, LinkCost, Seqno, improved, is_safe }
 
 // Every neighbor gets an update at least this often, which makes up for lost ones.
@@ -19,30 +20,6 @@ pub const hold_time = 14s
 pub const retry_interval = 2s
 
 pub data Link { neighbor: RouterId, cost: LinkCost }
-
-// Asks for a route to the destination whose number is at least `seqno`.
-pub data Request { destination: RouterId, seqno: Seqno }
-
-// An update has an item for every destination, which is none if the sender has no route to it. If
-// the sender doesn't hear the receiver, it has no items, so a one-way link is used by neither end.
-pub type Message = update(Adverts, Stamp) | request(Request)
-
-pub data Packet { from: RouterId, to: RouterId, message: Message }
-
-pub spec fn Packet.offers(self, destination: RouterId, advert: Advert) -> Bool {
-  @message is :update(adverts, _) and destination < adverts.size and adverts[destination] == advert
-}
-
-pub spec fn Packet.asks(self, neighbor: RouterId, destination: RouterId, seqno: Seqno) -> Bool {
-  @to == neighbor
-    and @message is :request(request)
-    and request.destination == destination
-    and request.seqno == seqno
-}
-
-spec fn Packet.is_stamped(self, expected: Stamp) -> Bool {
-  if @message is :update(_, stamp) { stamp == expected } else { true }
-}
 
 // A note of the latest request that was sent, by neighbor and destination.
 type Asked = Map<(RouterId, RouterId), Note>
@@ -453,46 +430,4 @@ fn try_asking(edit asked: Asked, neighbor: RouterId, request: Request, now: Dura
 
   asked[key] = Note { seqno: request.seqno, at: now }
   true
-}
-
-// Returns true if the router has something new to advertise. If only one neighbor's offers have
-// changed, pass its position as `sender`, so that the others' aren't all compared again.
-fn choose_routes(
-  edit entries: List<Entry>,
-  neighbors: [Neighbor],
-  own_id: RouterId,
-  sender: Size?,
-) -> Bool {
-  proved require if sender is some(at) {
-    at < neighbors.size and every destination, entry in entries {
-      destination == own_id
-        or entry.is_affected_by(neighbors[at], destination)
-        or (entry.follows(neighbors, destination)
-          and entry.is_cheapest_safe(neighbors, destination))
-    }
-  }
-
-  claim entries.size == old entries.size
-  claim every destination, entry in entries {
-    if destination == own_id {
-      entry == (old entries)[destination]
-    } else {
-      is_as_strict(entry.record, (old entries)[destination].record)
-        and entry.follows(neighbors, destination)
-        and entry.is_cheapest_safe(neighbors, destination)
-    }
-  }
-
-  claim result or every destination, entry in entries {
-    entry.route?.advert == (old entries)[destination].route?.advert
-  }
-
-  var has_news = false
-  for destination, edit entry in entries {
-    if destination == own_id { continue }
-    if sender is some(at) and not entry.is_affected_by(neighbors[at], destination) { continue }
-    if entry.choose(neighbors, destination) { has_news = true }
-  }
-
-  has_news
 }

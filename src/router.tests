@@ -1,3 +1,5 @@
+import ./messages { Message }
+
 // The router under test is number 1. Its neighbors are 0 and 2, at a cost of 1 and 5.
 const links: List<Link> = [Link { neighbor: 0, cost: 1 }, Link { neighbor: 2, cost: 5 }]
 

@@ -1,4 +1,4 @@
-// How a router picks its next hop for one destination, from what its neighbors have said.
+// How a router picks its next hop for each destination, from what its neighbors have said.
 import ./safety { Advert, LinkCost, Seqno, improved, is_safe, seqno_needed }
 
 // Routers are numbered from 0, and each one is also a destination.
@@ -148,6 +148,48 @@ pub fn Entry.is_affected_by(self, sender: Neighbor, destination: RouterId) -> Bo
   if not is_safe(offer, @record) { return false }
   route = @route else return true
   offer.cost < route.advert.cost - sender.link_cost
+}
+
+// Returns true if the router has something new to advertise. If only one neighbor's offers have
+// changed, pass its position as `sender`, so that the others' aren't all compared again.
+pub fn choose_routes(
+  edit entries: List<Entry>,
+  neighbors: [Neighbor],
+  own_id: RouterId,
+  sender: Size?,
+) -> Bool {
+  proved require if sender is some(at) {
+    at < neighbors.size and every destination, entry in entries {
+      destination == own_id
+        or entry.is_affected_by(neighbors[at], destination)
+        or (entry.follows(neighbors, destination)
+          and entry.is_cheapest_safe(neighbors, destination))
+    }
+  }
+
+  claim entries.size == old entries.size
+  claim every destination, entry in entries {
+    if destination == own_id {
+      entry == (old entries)[destination]
+    } else {
+      is_as_strict(entry.record, (old entries)[destination].record)
+        and entry.follows(neighbors, destination)
+        and entry.is_cheapest_safe(neighbors, destination)
+    }
+  }
+
+  claim result or every destination, entry in entries {
+    entry.route?.advert == (old entries)[destination].route?.advert
+  }
+
+  var has_news = false
+  for destination, edit entry in entries {
+    if destination == own_id { continue }
+    if sender is some(at) and not entry.is_affected_by(neighbors[at], destination) { continue }
+    if entry.choose(neighbors, destination) { has_news = true }
+  }
+
+  has_news
 }
 
 // A neighbor's offer that would be worth taking, if it had this number.
