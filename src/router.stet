@@ -1,6 +1,9 @@
 // The rules that one router follows. It has no clock, disk or radio of its own: the caller passes
 // in the time, and after each call has to save `saved()` before it sends what was returned.
 import ./messages { Packet, Request }
+import ./request_limit {
+  Asked, asked_at, has_just_asked, notes_only_what_is_sent, repeats_nothing_early, try_asking,
+}
 import ./routes { Adverts, Entry, Neighbor, RouterId, Stamp, choose_routes, is_as_strict }
 import ./safety { Advert, LinkCost, Seqno, improved, is_safe }
 
@@ -15,16 +18,7 @@ pub const trigger_delay = 100ms
 // missed updates.
 pub const hold_time = 14s
 
-// The same request isn't sent again any sooner, whether it's the router's own or one that it passes
-// on. Otherwise a busy router would flood the path, and repeated requests could double at each hop.
-pub const retry_interval = 2s
-
 pub data Link { neighbor: RouterId, cost: LinkCost }
-
-// A note of the latest request that was sent, by neighbor and destination.
-type Asked = Map<(RouterId, RouterId), Note>
-
-type Note { seqno: Seqno, at: Duration }
 
 // All that survives a crash: a record for each destination, and how often the router has started.
 pub data Saved { records: List<Advert?>, starts: Int = 0 }
@@ -263,65 +257,6 @@ spec fn Router.has_dealt_with(self, request: Request, now: Duration) -> Bool {
   }
 }
 
-// A request for this destination is under 2 seconds old, and is still the one to make.
-spec fn has_just_asked(
-  asked: Asked,
-  entry: Entry,
-  neighbors: [Neighbor],
-  destination: RouterId,
-  now: Duration,
-) -> Bool {
-  any neighbor: RouterId {
-    asked.get((neighbor, destination)) is some(last)
-      and now - last.at < 2s
-      and entry.is_worth_asking(neighbors, destination, neighbor, last.seqno)
-  }
-}
-
-// Each note that's new has the present time, and its request is among the packets. A router starts
-// with no notes, so every note is of a request that was sent when the note says.
-spec fn notes_only_what_is_sent(
-  before: Asked,
-  after: Asked,
-  packets: [Packet],
-  now: Duration,
-) -> Bool {
-  every neighbor: RouterId, destination: RouterId {
-    key = (neighbor, destination)
-    if after.get(key) is some(note) and before.get(key) != note {
-      note.at == now and any packet in packets { packet.asks(neighbor, destination, note.seqno) }
-    }
-  }
-}
-
-// A request is sent only if that neighbor hasn't been asked for as much in the last 2 seconds. It's
-// noted, and nothing that was asked in those 2 seconds is forgotten.
-spec fn repeats_nothing_early(
-  before: Asked,
-  after: Asked,
-  packets: [Packet],
-  now: Duration,
-) -> Bool {
-  every index, packet in packets {
-    if packet.message is :request(request) {
-      not packets[..index].has(packet)
-        and asked_at(after, packet.to, request) == now
-        and not (asked_at(before, packet.to, request) is some(at) and now - at < 2s)
-    }
-  }
-    and every neighbor: RouterId, request: Request {
-      if asked_at(before, neighbor, request) is some(at) and at <= now and now - at < 2s {
-        asked_at(after, neighbor, request) is some(latest) and latest >= at
-      }
-    }
-}
-
-// When this neighbor was last asked for this number or a higher one, according to the notes.
-spec fn asked_at(asked: Asked, neighbor: RouterId, request: Request) -> Duration? {
-  note = try asked.get((neighbor, request.destination))
-  if note.seqno >= request.seqno { note.at } else { none }
-}
-
 // The neighbor is told all that the router advertises if it's heard, and otherwise nothing.
 spec fn Router.updates_neighbor(self, neighbor: Neighbor, packets: [Packet]) -> Bool {
   any packet in packets {
@@ -420,14 +355,3 @@ fn Router.answer(edit self, request: Request, now: Duration) -> List<Packet> {
 }
 
 fn Router.wake_soon(edit self, now: Duration) { @wake_at = min(@wake_at, now + trigger_delay) }
-
-// Notes that a request is being sent, or returns false if it's too soon to ask that neighbor again.
-fn try_asking(edit asked: Asked, neighbor: RouterId, request: Request, now: Duration) -> Bool {
-  key = (neighbor, request.destination)
-  if asked.get(key) is some(last) and last.seqno >= request.seqno {
-    if now - last.at < retry_interval { return false }
-  }
-
-  asked[key] = Note { seqno: request.seqno, at: now }
-  true
-}
