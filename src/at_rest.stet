@@ -37,7 +37,7 @@ spec fn Network.rests(self, failed: FailedLinks) -> Bool {
       every destination, entry in router.entries {
         if destination != id {
           entry.is_cheapest(router.neighbors, destination) and every neighbor in router.neighbors {
-            neighbor.offer(destination) == @would_hear(failed, id, neighbor.id, destination)
+            neighbor.offer(destination) == @would_hold(failed, id, neighbor.id, destination)
           }
         }
       }
@@ -47,7 +47,7 @@ spec fn Network.rests(self, failed: FailedLinks) -> Bool {
 
 // What a router would have from this neighbor once each hears the other, or after its silence. A
 // running router always advertises itself, so there's no rest while either doesn't hear the other.
-spec fn Network.would_hear(
+spec fn Network.would_hold(
   self,
   failed: FailedLinks,
   id: RouterId,

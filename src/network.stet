@@ -25,9 +25,9 @@ pub type Network {
       :crashed(saved) => saved.records.size == @nodes.size
     }
   }
-  // Nothing that a router has heard, or has yet to hear, beats the record of the one that said it.
+  // No offer that a router holds, or that's still on its way, beats the record of its sender.
   claim every node in @nodes {
-    if node is :running(router) { has_heard_only_truth(@nodes, router) }
+    if node is :running(router) { holds_only_true_offers(@nodes, router) }
   }
   claim every _, packet in @in_flight { is_truthful(@nodes, packet) }
   claim every id, _ in @in_flight { id < @next_packet }
@@ -68,9 +68,9 @@ pub spec fn Network.continues(self, earlier: Network) -> Bool {
   @links == earlier.links and keeps_refusing(earlier.nodes, @nodes)
 }
 
-spec fn has_heard_only_truth(nodes: [Node], router: Router) -> Bool {
+spec fn holds_only_true_offers(nodes: [Node], router: Router) -> Bool {
   every from: RouterId, destination: RouterId, advert: Advert {
-    if router.has_heard(from, destination, advert) { refuses(nodes, from, destination, advert) }
+    if router.holds_offer(from, destination, advert) { refuses(nodes, from, destination, advert) }
   }
 }
 
@@ -112,7 +112,7 @@ proof fn next_hop_is_ahead(network: Network, id: RouterId, destination: RouterId
   prove entry.record is not none
   prove entry.follows(router.neighbors, destination)
   prove any offer: Advert {
-    router.has_heard(route.next_hop, destination, offer) and is_safe(offer, entry.record)
+    router.holds_offer(route.next_hop, destination, offer) and is_safe(offer, entry.record)
   }
 }
 

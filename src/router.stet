@@ -1,5 +1,8 @@
 // The rules that one router follows. It has no clock, disk or radio of its own: the caller passes
 // in the time, and after each call has to save `saved()` before it sends what was returned.
+//
+// The claims spell out 100ms, 2s, 4s and 14s as README.md gives them, and don't name the constants.
+// That way a slip in a constant fails a proof, and doesn't change the claim along with the code.
 import ./messages { Packet, Request }
 import ./request_limit {
   Asked, asked_at, has_just_asked, notes_only_what_is_sent, repeats_nothing_early, try_asking,
@@ -58,40 +61,6 @@ pub type Router {
     }
   }
 
-spec fn has_same_links(before: [Neighbor], after: [Neighbor]) -> Bool {
-  after.size == before.size and every at, neighbor in after {
-    neighbor.id == before[at].id and neighbor.link_cost == before[at].link_cost
-  }
-}
-
-// It has a neighbor for each of these links, and no others.
-pub spec fn Router.has_links(self, links: [Link]) -> Bool {
-  @neighbors.size == links.size and every at, neighbor in @neighbors {
-    neighbor.id == links[at].neighbor and neighbor.link_cost == links[at].cost
-  }
-}
-
-pub spec fn Router.has_heard(self, from: RouterId, destination: RouterId, advert: Advert) -> Bool {
-  any neighbor in @neighbors {
-    neighbor.id == from and neighbor.offer(destination) == advert
-  }
-}
-
-// What it has to tell its neighbors: its own number at no cost, or else its route.
-pub spec fn Router.advertises(self, destination: RouterId) -> Advert? {
-  entry = try @entries.get(destination)
-  if destination == @id { entry.record } else { (try entry.route).advert }
-}
-
-// The packet is this router's, and advertises nothing that beats its records.
-pub spec fn Router.stands_behind(self, packet: Packet) -> Bool {
-  packet.from == @id and every destination: RouterId, advert: Advert {
-    if packet.offers(destination, advert) {
-      destination < @entries.size and not is_safe(advert, @entries[destination].record)
-    }
-  }
-}
-
 // Starts a router from what it saved. The first time, its records are all none.
 pub fn Router.boot(id: RouterId, links: [Link], saved: Saved, now: Duration) -> Router {
   require id < saved.records.size
@@ -114,8 +83,15 @@ pub fn Router.boot(id: RouterId, links: [Link], saved: Saved, now: Duration) -> 
   Router { id, neighbors, entries, wake_at: now, stamp: Stamp { start: saved.starts } }
 }
 
+// Starts are numbered from 0, so the count is one more than this one's number. The next start takes
+// the count as its number, which makes its stamps later than any that were sent in this one.
 pub fn Router.saved(self) -> Saved {
   Saved { records: @entries.map(entry => entry.record), starts: @stamp.start + 1 }
+}
+
+pub fn Router.advert(self, destination: RouterId) -> Advert? {
+  entry = try @entries.get(destination)
+  if destination == @id { entry.record } else { entry.route?.advert }
 }
 
 // Handles a packet, and returns those to send. One that isn't from a neighbor is ignored.
@@ -124,8 +100,8 @@ pub fn Router.receive(edit self, packet: Packet, now: Duration) -> List<Packet> 
   claim notes_only_what_is_sent(old @asked, @asked, result, now)
   claim repeats_nothing_early(old @asked, @asked, result, now)
   claim every from: RouterId, destination: RouterId, advert: Advert {
-    if @has_heard(from, destination, advert) {
-      (old self).has_heard(from, destination, advert)
+    if @holds_offer(from, destination, advert) {
+      (old self).holds_offer(from, destination, advert)
         or (from == packet.from and packet.offers(destination, advert))
     }
   }
@@ -185,7 +161,7 @@ pub fn Router.wake(edit self, now: Duration) -> List<Packet> {
   claim notes_only_what_is_sent(old @asked, @asked, result, now)
   claim repeats_nothing_early(old @asked, @asked, result, now)
   claim every from: RouterId, destination: RouterId, advert: Advert {
-    if @has_heard(from, destination, advert) { (old self).has_heard(from, destination, advert) }
+    if @holds_offer(from, destination, advert) { (old self).holds_offer(from, destination, advert) }
   }
 
   // For each other destination, it now has a route as cheap as any offer, or else it has just
@@ -229,42 +205,6 @@ pub fn Router.wake(edit self, now: Duration) -> List<Packet> {
   @stamp.round += 1
   updates = @updates()
   updates + @requests(now)
-}
-
-pub spec fn Router.has_neighbor(self, id: RouterId) -> Bool {
-  any neighbor in @neighbors { neighbor.id == id }
-}
-
-spec fn Router.hears(self, id: RouterId) -> Bool {
-  any neighbor in @neighbors { neighbor.id == id and neighbor.heard_at is not none }
-}
-
-spec fn Router.offers_only_if_heard(self, packet: Packet) -> Bool {
-  if packet.message is :update(adverts, _) { adverts.is_empty() or @hears(packet.to) } else { true }
-}
-
-spec fn Router.own_seqno(self) -> Seqno { @advertises(@id)?.seqno else 0 }
-
-// If the router has the number, it's about to advertise it, and the destination always has it.
-// Otherwise its next hop has been asked for that number or a higher one, in the last 2 seconds.
-spec fn Router.has_dealt_with(self, request: Request, now: Duration) -> Bool {
-  if @advertises(request.destination) is some(advert) and advert.seqno >= request.seqno {
-    @wake_at <= now + 100ms
-  } else if @entries.get(request.destination)?.route is some(route) {
-    asked_at(@asked, route.next_hop, request) is some(at) and now - at < 2s
-  } else {
-    request.destination != @id
-  }
-}
-
-// The neighbor is told all that the router advertises if it's heard, and otherwise nothing.
-spec fn Router.updates_neighbor(self, neighbor: Neighbor, packets: [Packet]) -> Bool {
-  any packet in packets {
-    packet.to == neighbor.id
-      and packet.message is :update(adverts, _)
-      and adverts.size == (if neighbor.heard_at is none { 0 } else { @entries.size })
-      and every destination, advert in adverts { advert == @advertises(destination) }
-  }
 }
 
 fn Router.updates(self) -> List<Packet> {
@@ -317,11 +257,6 @@ fn Router.requests(edit self, now: Duration) -> List<Packet> {
   packets
 }
 
-pub fn Router.advert(self, destination: RouterId) -> Advert? {
-  entry = try @entries.get(destination)
-  if destination == @id { entry.record } else { entry.route?.advert }
-}
-
 // An update that was overtaken only shows that its sender can be heard. Its offers could take away
 // a good route, and asking for a fresher number would then make more news to arrive out of order.
 fn Router.accept_update(edit self, sender: Size, adverts: Adverts, stamp: Stamp, now: Duration) {
@@ -355,3 +290,82 @@ fn Router.answer(edit self, request: Request, now: Duration) -> List<Packet> {
 }
 
 fn Router.wake_soon(edit self, now: Duration) { @wake_at = min(@wake_at, now + trigger_delay) }
+
+// The rest of this file defines the terms that the claims use.
+
+spec fn has_same_links(before: [Neighbor], after: [Neighbor]) -> Bool {
+  after.size == before.size and every at, neighbor in after {
+    neighbor.id == before[at].id and neighbor.link_cost == before[at].link_cost
+  }
+}
+
+// It has a neighbor for each of these links, and no others.
+pub spec fn Router.has_links(self, links: [Link]) -> Bool {
+  @neighbors.size == links.size and every at, neighbor in @neighbors {
+    neighbor.id == links[at].neighbor and neighbor.link_cost == links[at].cost
+  }
+}
+
+// This is what it has stored from that neighbor for the destination.
+pub spec fn Router.holds_offer(
+  self,
+  from: RouterId,
+  destination: RouterId,
+  advert: Advert,
+) -> Bool {
+  any neighbor in @neighbors {
+    neighbor.id == from and neighbor.offer(destination) == advert
+  }
+}
+
+// What it has to tell its neighbors: its own number at no cost, or else its route.
+pub spec fn Router.advertises(self, destination: RouterId) -> Advert? {
+  entry = try @entries.get(destination)
+  if destination == @id { entry.record } else { (try entry.route).advert }
+}
+
+// The packet is this router's, and advertises nothing that beats its records.
+pub spec fn Router.stands_behind(self, packet: Packet) -> Bool {
+  packet.from == @id and every destination: RouterId, advert: Advert {
+    if packet.offers(destination, advert) {
+      destination < @entries.size and not is_safe(advert, @entries[destination].record)
+    }
+  }
+}
+
+pub spec fn Router.has_neighbor(self, id: RouterId) -> Bool {
+  any neighbor in @neighbors { neighbor.id == id }
+}
+
+// An update has arrived from that neighbor, and it hasn't since been dropped as silent.
+spec fn Router.hears(self, id: RouterId) -> Bool {
+  any neighbor in @neighbors { neighbor.id == id and neighbor.heard_at is not none }
+}
+
+spec fn Router.offers_only_if_heard(self, packet: Packet) -> Bool {
+  if packet.message is :update(adverts, _) { adverts.is_empty() or @hears(packet.to) } else { true }
+}
+
+spec fn Router.own_seqno(self) -> Seqno { @advertises(@id)?.seqno else 0 }
+
+// If the router has the number, it's about to advertise it, and the destination always has it.
+// Otherwise its next hop has been asked for that number or a higher one, in the last 2 seconds.
+spec fn Router.has_dealt_with(self, request: Request, now: Duration) -> Bool {
+  if @advertises(request.destination) is some(advert) and advert.seqno >= request.seqno {
+    @wake_at <= now + 100ms
+  } else if @entries.get(request.destination)?.route is some(route) {
+    asked_at(@asked, route.next_hop, request) is some(at) and now - at < 2s
+  } else {
+    request.destination != @id
+  }
+}
+
+// The neighbor is told all that the router advertises if it's heard, and otherwise nothing.
+spec fn Router.updates_neighbor(self, neighbor: Neighbor, packets: [Packet]) -> Bool {
+  any packet in packets {
+    packet.to == neighbor.id
+      and packet.message is :update(adverts, _)
+      and adverts.size == (if neighbor.heard_at is none { 0 } else { @entries.size })
+      and every destination, advert in adverts { advert == @advertises(destination) }
+  }
+}

@@ -4,7 +4,7 @@ import ./safety { Advert, LinkCost, Seqno, improved, is_safe, seqno_needed }
 // Routers are numbered from 0, and each one is also a destination.
 pub type RouterId = Size
 
-// An update's items, by destination. One list is shared by all who are sent it, or have heard it.
+// An update's items, by destination. One list is shared by all who are sent it, or still hold it.
 pub type Adverts = Frozen<List<Advert?>>
 
 // Orders one router's updates, with no clock: which of its starts this is, from 0, and which round
