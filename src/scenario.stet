@@ -1,4 +1,6 @@
 // Reads a scenario: the links of a network, and then a command on each line. README.md lists them.
+part characters
+
 import time
 import ./faults { Delay, Fault, Percent }
 import ./observer { Detail }
@@ -7,12 +9,7 @@ import ./safety { LinkCost }
 import ./topology { Topology }
 import ./watch { Flow }
 
-pub data Scenario {
-  topology: Topology,
-  commands: List<Command>,
-  total_time: Duration = 0s,  // All the times that the commands name.
-  has_watch: Bool = false,
-}
+pub data Scenario { topology: Topology, commands: List<Command> }
 
 pub type Command =
   | set_link(a: RouterId, b: RouterId, is_up: Bool)
@@ -60,61 +57,60 @@ const usages: List<Text> = [
 ]
 
 pub fn parse(text: Str) -> Scenario {
-  var scenario = Scenario { topology: Topology.new(), commands: [] }
+  var reader = Reader { scenario: Scenario { topology: Topology.new(), commands: [] } }
   for index, line in text.trim_prefix("\u{feff}").lines() {
-    scenario.add(line) catch mistake {
+    reader.add(words_of(line)) catch mistake {
       fail BadLine { number: index + 1, message: mistake.message }
     }
   }
 
-  scenario
+  reader.scenario
 }
 
-fn Scenario.add(edit self, line: Str) {
-  (before_comment, comment) = line.cut('#')
-  words = before_comment.words().list()
-  for word in words { refuse_unseen(word) }
-  if comment is some(text) { refuse_hidden_line(text) }
+// The scenario so far, and what has to be remembered to check the lines that follow.
+type Reader { scenario: Scenario, total_time: Duration = 0s, has_watch: Bool = false }
+
+fn Reader.add(edit self, words: [Str]) {
   match words {
     [] => {}
     ["link", a, b] => @add_link(a, b, 1)
     ["link", a, b, cost] => @add_link(a, b, parse_cost(cost))
-    ["outages" | "expect", ..] if not @has_watch =>
-      fail mistake("{words[0]} needs a watch on an earlier line")
-    else => {
-      command = parse_command(words, @topology)
-      if @topology.names.is_empty() { fail mistake("a scenario begins with its links") }
-      @total_time += time_named(command)
-      if @total_time > max_time { fail mistake("the times add up to more than 300000000h") }
-      if command is :watch { @has_watch = true }
-      @commands.push(command)
-    }
+    else => @add_command(words)
   }
 }
 
-// A pasted space joins two words, and an invisible character makes a name that looks like another.
-fn refuse_unseen(word: Str) {
-  for c in word.chars {
-    if c.is_space() or c is '\u{ad}' | '\u{200b}' | '\u{2060}' | '\u{feff}' {
-      fail mistake("{code_of(c)} is a space or an invisible character, which no word can have")
-    }
+fn Reader.add_link(edit self, a_name: Str, b_name: Str, cost: LinkCost) {
+  if not @scenario.commands.is_empty() {
+    fail mistake("links have to come before the other commands")
   }
+
+  refuse_unprintable(a_name)
+  refuse_unprintable(b_name)
+
+  edit topology = @scenario.topology
+  (a, b) = (topology.router(a_name), topology.router(b_name))
+  if a == b { fail mistake("{a_name} can't be linked to itself") }
+  if topology.are_linked(a, b) { fail mistake("{a_name} and {b_name} are already linked") }
+  topology.link(a, b, cost)
 }
 
-// An editor may begin a new line at these characters, and show the rest of a comment as commands.
-fn refuse_hidden_line(comment: Str) {
-  var line_end: Char? = none
-  for c in comment.chars {
-    if line_end is none and c is '\r' | '\u{85}' | '\u{2028}' | '\u{2029}' { line_end = c }
-    if line_end is some(first) and not c.is_space() {
-      fail mistake(
-        "{code_of(first)} looks like a line end, but the comment would hide what follows it"
-      )
-    }
+// A command comes after the links, and one that asks about outages comes after a `watch`.
+fn Reader.add_command(edit self, words: [Str]) {
+  if words is ["outages" | "expect", ..] and not @has_watch {
+    fail mistake("{words[0]} needs a watch on an earlier line")
   }
+
+  command = parse_command(words, @scenario.topology)
+  if @scenario.topology.names.is_empty() { fail mistake("a scenario begins with its links") }
+  @add_time(time_named(command))
+  if command is :watch { @has_watch = true }
+  @scenario.commands.push(command)
 }
 
-fn code_of(c: Char) -> Text { "U+{Int(c).hex(4).upper_ascii()}" }
+fn Reader.add_time(edit self, duration: Duration) {
+  @total_time += duration
+  if @total_time > max_time { fail mistake("the times add up to more than 300000000h") }
+}
 
 // A delay counts because `settle` waits for it.
 fn time_named(command: Command) -> Duration {
@@ -123,18 +119,6 @@ fn time_named(command: Command) -> Duration {
     :set_fault(:delay(delay), _) => delay.longest
     else => 0s
   }
-}
-
-fn Scenario.add_link(edit self, a_name: Str, b_name: Str, cost: LinkCost) {
-  if not @commands.is_empty() { fail mistake("links have to come before the other commands") }
-  if (a_name + b_name).chars.any(c => c.is_unsafe_to_print()) {
-    fail mistake("a router's name can't have control characters")
-  }
-
-  (a, b) = (@topology.router(a_name), @topology.router(b_name))
-  if a == b { fail mistake("{a_name} can't be linked to itself") }
-  if @topology.are_linked(a, b) { fail mistake("{a_name} and {b_name} are already linked") }
-  @topology.link(a, b, cost)
 }
 
 fn parse_command(words: [Str], topology: Topology) -> Command {

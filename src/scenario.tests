@@ -73,6 +73,15 @@ test complaint {
   "explode"                       => "3: there's no command called explode"
 }
 
+test "a line with two mistakes is refused for the one that takes priority" {
+  expect complaint("link A \u{1b}c -1").starts_with("3: expected a cost ")
+  expect complaint("settle\nlink A \u{1b}c").starts_with("4: links have to come before ")
+  expect complaint("link \u{1b}c \u{1b}c").starts_with("3: a router's name can't have ")
+  expect complaint("outages A\u{a0} # \rB").starts_with("3: U+00A0 ")
+  expect complaint("outages # \rB").starts_with("3: U+000D ")
+  expect parse("crash A") fails BadLine { number: 1, message: "there's no router called A" }
+}
+
 // Unicode's White_Space, less the five that separate words, and the four that have no width.
 const unseen_codes: List<Text> = [
   "000B", "0085", "00A0", "1680", "2000", "2001", "2002", "2003", "2004", "2005", "2006", "2007",
