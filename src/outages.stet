@@ -1,11 +1,11 @@
 // What a watch has found, of every flow or of `only` one.
-import ./tally { Tally }
+import ./tally { Figures }
 import ./watch { Flow, Watch }
 
 // How many rows `outages` shows, unless it's asked for all.
 const few_rows = 10
 
-pub data Row { flow: Flow, tally: Tally }
+pub data Row { flow: Flow, figures: Figures }
 
 // How many flows spent any time cut off, and the greatest total for one of them.
 pub data CutOff { flow_count: Size = 0, most: Duration = 0s }
@@ -23,13 +23,11 @@ pub fn summary(watch: Watch, only: Flow?, has_all_rows: Bool, now: Duration) -> 
   flows = covered(watch, only)
   var delivered: i128 = 0, out: i128 = 0, cut_off = CutOff {}
   for flow in flows {
-    tally = watch.tally(flow, now)
-    delivered += tally.delivered.micros()
-    out += tally.unrouted.micros() + tally.black_holed.micros()
-
-    apart = tally.cut_off_since(watch.since)
-    if apart > 0s { cut_off.flow_count += 1 }
-    cut_off.most = max(cut_off.most, apart)
+    figures = watch.figures(flow, now)
+    delivered += figures.delivered.micros()
+    out += figures.unrouted.micros() + figures.black_holed.micros()
+    if figures.cut_off > 0s { cut_off.flow_count += 1 }
+    cut_off.most = max(cut_off.most, figures.cut_off)
   }
 
   affected = worst_first(watch, flows, 0s, now)
@@ -40,7 +38,7 @@ pub fn summary(watch: Watch, only: Flow?, has_all_rows: Bool, now: Duration) -> 
     affected_count: affected.size,
     available: availability(delivered, out),
     cut_off,
-    rows: shown.map(flow => Row { flow, tally: watch.tally(flow, now) }),
+    rows: shown.map(flow => Row { flow, figures: watch.figures(flow, now) }),
   }
 }
 
@@ -50,20 +48,21 @@ pub data Miss { flow_count: Size, worst: Row }
 // Returns none if no outage so far is longer than the limit.
 pub fn miss(watch: Watch, only: Flow?, limit: Duration, now: Duration) -> Miss? {
   claim (result is none) == every flow: Flow {
-    not covers(watch, only, flow) or watch.tally(flow, now).longest <= limit
+    not covers(watch, only, flow) or watch.figures(flow, now).longest <= limit
   }
 
   claim if result is some(found) {
     covers(watch, only, found.worst.flow)
-      and found.worst.tally == watch.tally(found.worst.flow, now)
+      and found.worst.figures == watch.figures(found.worst.flow, now)
       and every flow: Flow {
-        not covers(watch, only, flow) or watch.tally(flow, now).longest <= found.worst.tally.longest
+        not covers(watch, only, flow)
+          or watch.figures(flow, now).longest <= found.worst.figures.longest
       }
   }
 
   late = worst_first(watch, covered(watch, only), limit, now)
   flow = try late.first()
-  Miss { flow_count: late.size, worst: Row { flow, tally: watch.tally(flow, now) } }
+  Miss { flow_count: late.size, worst: Row { flow, figures: watch.figures(flow, now) } }
 }
 
 // In hundredths of a percent, rounded down.
@@ -103,7 +102,29 @@ fn covered(watch: Watch, only: Flow?) -> List<Flow> {
 
 // The flows that had an outage longer than the limit. Those that tie stay in their order.
 fn worst_first(watch: Watch, flows: [Flow], limit: Duration, now: Duration) -> List<Flow> {
-  var found = flows.filter(flow => watch.tally(flow, now).longest > limit)
-  found.sort_by_int(flow => -watch.tally(flow, now).longest.micros())
-  found
+  claim every flow in result { flows.has(flow) and watch.figures(flow, now).longest > limit }
+  claim every flow in flows {
+    longest = watch.figures(flow, now).longest
+    longest <= limit
+      or (result.first() is some(worst) and watch.figures(worst, now).longest >= longest)
+  }
+
+  // A sort asks for each key many times, so the lengths are worked out first.
+  var found = List<(Duration, Size)>()
+  for at, flow in flows {
+    invariant every item in found {
+      item.1 < at and item.0 == watch.figures(flows[item.1], now).longest and item.0 > limit
+    }
+
+    invariant every done in 0..at {
+      watch.figures(flows[done], now).longest <= limit
+        or found.has((watch.figures(flows[done], now).longest, done))
+    }
+
+    longest = watch.figures(flow, now).longest
+    if longest > limit { found.push((longest, at)) }
+  }
+
+  found.sort_by_int(((longest, _)) => -longest.micros())
+  found.map(((_, at)) => flows[at])
 }

@@ -28,12 +28,12 @@ fn rows_longer_than(watch: Watch, limit: Duration, now: Duration) -> List<Row> {
   for to in reverse 0..5 {
     for from in reverse 0..5 {
       flow = Flow { from, to }
-      tally = watch.tally(flow, now)
-      if from != to and tally.longest > limit { rows.push(Row { flow, tally }) }
+      figures = watch.figures(flow, now)
+      if from != to and figures.longest > limit { rows.push(Row { flow, figures }) }
     }
   }
 
-  rows.sorted_by(row => (-row.tally.longest, row.flow.from, row.flow.to))
+  rows.sorted_by(row => (-row.figures.longest, row.flow.from, row.flow.to))
 }
 
 test "a summary has the flows that had an outage, the longest first" (seed: u32) {
@@ -53,7 +53,7 @@ test "a summary has the flows that had an outage, the longest first" (seed: u32)
 test "a limit is missed by just the flows that were out for longer" (seed: u32) {
   (watch, now) = after_chaos(seed)
   flow = Flow { from: 3, to: 1 }
-  own = watch.tally(flow, now).longest
+  own = watch.figures(flow, now).longest
   for limit in [0s, max(own - 1us, 0s), own, 10s, now] {
     late = rows_longer_than(watch, limit, now)
     expect miss(watch, none, limit, now)

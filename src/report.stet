@@ -67,11 +67,11 @@ pub fn outages(summary: Summary, names: [Text]) -> Text {
     rows.push([
       names[row.flow.from],
       names[row.flow.to],
-      "{row.tally.outages}",
-      seconds(row.tally.longest),
-      seconds(row.tally.began),
-      seconds(row.tally.black_holed),
-      seconds(row.tally.unrouted),
+      "{row.figures.outages}",
+      seconds(row.figures.longest),
+      seconds(row.figures.began),
+      seconds(row.figures.black_holed),
+      seconds(row.figures.unrouted),
     ])
   }
 
@@ -90,7 +90,7 @@ pub fn recovery(only: Flow?, limit: Duration, miss: Miss?, names: [Text]) -> Tex
     none => "met"
     some(Miss { flow_count, worst }) =>
       "missed by {flow_count.with_noun("flow", "flows")}, worst {flow(worst.flow, names)}, "
-        + "out for {seconds(worst.tally.longest)} from {seconds(worst.tally.began)}"
+        + "out for {seconds(worst.figures.longest)} from {seconds(worst.figures.began)}"
   }
 
   "recovery within {seconds(limit)}{scope}: {verdict}"

@@ -37,7 +37,7 @@ test "counts of outages have commas in a sentence, and none in the table" {
     tally.enter(if second % 2 == 0 { :unrouted } else { :cut_off }, second * 1s)
   }
 
-  rows = [Row { flow: Flow { from: 1, to: 0 }, tally }]
+  rows = [Row { flow: Flow { from: 1, to: 0 }, figures: tally.as_of(1999s) }]
   summary = Summary {
     since: 0s,
     flow_count: 9900,

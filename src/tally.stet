@@ -1,4 +1,5 @@
-// Adds up how one flow has fared, from the times at which its state changed.
+// Adds up how one flow has fared, from the times at which its state changed. A tally has its own
+// clock, which starts at 0 when the measuring does.
 
 pub table State | is_out: Bool {
   delivered     | false
@@ -7,19 +8,28 @@ pub table State | is_out: Bool {
   black_holed   | true
 }
 
-// Time that's cut off adds to no figure, so a flow is taken to be so until it's first entered.
-pub type Tally {
-  pub readonly delivered: Duration = 0s,
-  pub readonly unrouted: Duration = 0s,
-  pub readonly black_holed: Duration = 0s,
-  pub readonly outages: Size = 0,
-  pub readonly longest: Duration = 0s,
-  pub readonly began: Duration = 0s,  // When the longest outage began, or the first of several.
-  pub readonly until: Duration = 0s,  // The figures cover the time before this.
-  state: State = :cut_off,            // The flow's state from then on.
-  out_for: Duration = 0s,             // How long it had been out by then, without a break.
+// A flow's time in each state, and its outages.
+pub data Figures {
+  delivered: Duration = 0s,
+  cut_off: Duration = 0s,
+  unrouted: Duration = 0s,
+  black_holed: Duration = 0s,
+  outages: Size = 0,
+  longest: Duration = 0s,
+  began: Duration = 0s,  // When the longest outage began, or the first of several.
 }
 
+pub type Tally {
+  figures: Figures = Figures {},  // They cover the time before `until()`.
+  state: State = :cut_off,        // The flow's state from then on.
+  out_for: Duration = 0s,         // How long it had been out by then, without a break.
+}
+  claim @figures.delivered >= 0s
+    and @figures.cut_off >= 0s
+    and @figures.unrouted >= 0s
+    and @figures.black_holed >= 0s
+
+// A flow is taken to be cut off until it's first entered.
 pub fn Tally.new() -> Tally {
   claim every moments: [State] {
     if moments.all(state => state == :cut_off) { result.follows(moments) }
@@ -28,9 +38,16 @@ pub fn Tally.new() -> Tally {
   Tally {}
 }
 
+// Each moment is counted in just one state. There's a tally for every pair of routers, so this is
+// added up and not stored.
+fn Tally.until(self) -> Duration {
+  Figures { delivered, cut_off, unrouted, black_holed, .. } = @figures
+  (delivered.micros() + cut_off.micros() + unrouted.micros() + black_holed.micros()) * 1us
+}
+
 // The flow is in this state from now on.
 pub fn Tally.enter(edit self, state: State, now: Duration) {
-  require now >= @until
+  require state == @state or now >= @until()  // Most calls change nothing, and ignore the time.
   claim @state == state
   claim every moments: [State] {
     if moments.size == now.micros() and (old self).follows(moments) { @follows(moments) }
@@ -42,77 +59,71 @@ pub fn Tally.enter(edit self, state: State, now: Duration) {
 }
 
 // The figures up to now, which include an outage that's still going on.
-pub fn Tally.as_of(self, now: Duration) -> Tally {
-  require now >= @until
-  claim result.until == now
+pub fn Tally.as_of(self, now: Duration) -> Figures {
+  require now >= @until()
   claim every moments: [State] {
-    if moments.size == now.micros() and @follows(moments) {
-      result.describes(moments, moments.size)
-    }
+    if moments.size == now.micros() and @follows(moments) { result.describe(moments, moments.size) }
   }
 
   var tally = self
   tally.count_until(now)
-  tally
-}
-
-// How long the flow was cut off before `until`, if it was first entered at `start`.
-pub fn Tally.cut_off_since(self, start: Duration) -> Duration {
-  require 0s <= start <= @until
-  claim every moments: [State] {
-    if @describes(moments, @until.micros()) {
-      result.micros() == time_in(moments, @until.micros(), :cut_off) - start.micros()
-    }
-  }
-
-  @until - start - @delivered - @unrouted - @black_holed
+  tally.figures
 }
 
 fn Tally.count_until(edit self, now: Duration) {
-  require now >= @until
-  claim @until == now and @state == old @state
+  require now >= @until()
+  claim @until() == now and @state == old @state
   claim every moments: [State] {
     if moments.size == now.micros() and (old self).follows(moments) {
       @describes(moments, moments.size)
     }
   } by {
-    if old @until < now and moments.size == now.micros() and (old self).follows(moments) {
-      stays_in_state(moments, (old @until).micros(), moments.size, old @state)
+    if old @until() < now and moments.size == now.micros() and (old self).follows(moments) {
+      stays_in_state(moments, (old @until()).micros(), moments.size, old @state)
     }
   }
 
   // A state that lasted no time neither makes an outage nor breaks one.
-  if now == @until { return }
+  elapsed = now - @until()
+  if elapsed == 0s { return }
 
-  elapsed = now - @until
-  @until = now
   match @state {
-    :delivered => @delivered += elapsed
-    :cut_off => {}
-    :unrouted => @unrouted += elapsed
-    :black_holed => @black_holed += elapsed
+    :delivered => @figures.delivered += elapsed
+    :cut_off => @figures.cut_off += elapsed
+    :unrouted => @figures.unrouted += elapsed
+    :black_holed => @figures.black_holed += elapsed
   }
 
-  if @state.is_out and @out_for == 0s { @outages += 1 }
+  if @state.is_out and @out_for == 0s { @figures.outages += 1 }
   @out_for = if @state.is_out { @out_for + elapsed } else { 0s }
-  if @out_for > @longest {
-    @longest = @out_for
-    @began = now - @out_for
+  if @out_for > @figures.longest {
+    @figures.longest = @out_for
+    @figures.began = now - @out_for
   }
 }
 
-// In the claims, `moments` has a flow's state in each microsecond since the clock started. The
-// tally describes those before `until`, and the flow has been in its present state ever since.
+// In the claims, `moments` has a flow's state in each microsecond of the tally's clock. The
+// tally describes those before `until()`, and the flow has been in its present state ever since.
 pub spec fn Tally.follows(self, moments: [State]) -> Bool {
-  @describes(moments, @until.micros())
-    and every at in @until.micros()..moments.size { moments[at] == @state }
+  @describes(moments, @until().micros())
+    and every at in @until().micros()..moments.size { moments[at] == @state }
+}
+
+// It has the figures of the moments before `end`, and how long the flow had been out by then.
+spec fn Tally.describes(self, moments: [State], end: Int) -> Bool {
+  out_for = @out_for.micros()
+  @figures.describe(moments, end)
+    and 0 <= out_for <= min(end, @figures.longest.micros())
+    and is_out(moments, end - out_for, end)
+    and (out_for == end or not moments[end - out_for - 1].is_out)
 }
 
 // The figures are those of the moments before `end`.
-pub spec fn Tally.describes(self, moments: [State], end: Int) -> Bool {
-  (longest, began, out_for) = (@longest.micros(), @began.micros(), @out_for.micros())
+pub spec fn Figures.describe(self, moments: [State], end: Int) -> Bool {
+  (longest, began) = (@longest.micros(), @began.micros())
   0 <= end <= moments.size
     and @delivered.micros() == time_in(moments, end, :delivered)
+    and @cut_off.micros() == time_in(moments, end, :cut_off)
     and @unrouted.micros() == time_in(moments, end, :unrouted)
     and @black_holed.micros() == time_in(moments, end, :black_holed)
     and @outages == outages_in(moments, end)
@@ -124,9 +135,6 @@ pub spec fn Tally.describes(self, moments: [State], end: Int) -> Bool {
         to - from < longest or (to - from == longest and from >= began)
       }
     }
-    and 0 <= out_for <= min(end, longest)
-    and is_out(moments, end - out_for, end)
-    and (out_for == end or not moments[end - out_for - 1].is_out)
 }
 
 spec fn is_out(moments: [State], from: Int, to: Int) -> Bool {

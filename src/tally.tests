@@ -2,7 +2,7 @@
 pub data Stretch { state: State, from: Duration, length: Duration }
 
 // Works the figures out the slow way, from stretches that follow each other without a gap.
-pub fn expect_figures(tally: Tally, history: [Stretch]) {
+pub fn expect_figures(figures: Figures, history: [Stretch]) {
   real = history.filter(stretch => stretch.length > 0s)
   outages = real
     .split_where(stretch => stretch.state is :delivered | :cut_off)
@@ -10,14 +10,15 @@ pub fn expect_figures(tally: Tally, history: [Stretch]) {
     .map(parts => (parts[0].from, total(parts)))
   longest = outages.map(((_, length)) => length).max() else 0s
 
-  expect tally.outages == outages.size and tally.longest == longest
+  expect figures.outages == outages.size and figures.longest == longest
   if outages.first_where(((_, length)) => length == longest) is some((began, _)) {
-    expect tally.began == began
+    expect figures.began == began
   }
 
-  expect tally.delivered == total(real.filter(stretch => stretch.state == :delivered))
-  expect tally.unrouted == total(real.filter(stretch => stretch.state == :unrouted))
-  expect tally.black_holed == total(real.filter(stretch => stretch.state == :black_holed))
+  expect figures.delivered == total(real.filter(stretch => stretch.state == :delivered))
+  expect figures.cut_off == total(real.filter(stretch => stretch.state == :cut_off))
+  expect figures.unrouted == total(real.filter(stretch => stretch.state == :unrouted))
+  expect figures.black_holed == total(real.filter(stretch => stretch.state == :black_holed))
 }
 
 pub fn total(stretches: [Stretch]) -> Duration {
@@ -29,7 +30,8 @@ type Micros = Int where 0 <= it <= 3
 type Steps = List<(State, Micros)> where it.size <= 40
 
 test "a tally agrees with a list of all that happened" (start: Micros, steps: Steps) {
-  var tally = Tally.new(), history = List<Stretch>(), now = start * 1us
+  var tally = Tally.new(), now = start * 1us
+  var history: List<Stretch> = [Stretch { state: :cut_off, from: 0s, length: now }]
   for (state, micros) in steps {
     tally.enter(state, now)
     history.push(Stretch { state, from: now, length: micros * 1us })

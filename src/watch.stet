@@ -4,7 +4,7 @@ import ./connectivity { connected_to }
 import ./forwarding { JourneyEnd, step }
 import ./routes { RouterId }
 import ./simulator { Simulator }
-import ./tally { State, Tally }
+import ./tally { Figures, State, Tally }
 
 pub data Flow { from: RouterId, to: RouterId }
 
@@ -14,7 +14,7 @@ type Outcome = delivered | no_route | lost
 type Watched { outcome: Outcome, tally: Tally }
 
 pub type Watch {
-  pub readonly since: Duration,
+  pub readonly since: Duration,   // When the tallies' clocks read 0.
   flows: List<List<Watched>>,     // By source, and then by destination.
   islands: List<RouterId?> = [],  // As of the last upheaval.
   stale: List<Flow> = [],         // The flows to look at again.
@@ -28,8 +28,18 @@ pub fn Watch.new(router_count: Size, now: Duration) -> Watch {
 
 pub fn Watch.router_count(self) -> Size { @flows.size }
 
-pub fn Watch.tally(self, flow: Flow, now: Duration) -> Tally {
-  @flows[flow.from][flow.to].tally.as_of(now)
+// The figures since the watch began, with `began` put on the simulator's clock. Inlining lets a
+// caller that wants one figure skip the work for the others.
+pub inline fn Watch.figures(self, flow: Flow, now: Duration) -> Figures {
+  claim every moments: [State] {
+    if moments.size == (now - @since).micros()
+        and @flows[flow.from][flow.to].tally.follows(moments) {
+      Figures { ..result, began: result.began - @since }.describe(moments, moments.size)
+    }
+  }
+
+  figures = @flows[flow.from][flow.to].tally.as_of(now - @since)
+  Figures { ..figures, began: @since + figures.began }
 }
 
 pub fn Watch.note_route(edit self, id: RouterId, destination: RouterId) {
@@ -71,7 +81,7 @@ fn Watch.look_at(edit self, flow: Flow, simulator: Simulator) {
 
   is_connected = @islands[from] is some(island) and @islands[to] == island
   edit watched = @flows[from][to]
-  watched.tally.enter(state_of(outcome, is_connected), simulator.now)
+  watched.tally.enter(state_of(outcome, is_connected), simulator.now - @since)
   if outcome == watched.outcome { return }
 
   watched.outcome = outcome

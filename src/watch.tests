@@ -110,7 +110,7 @@ fn after_trouble(seed: u32) -> (Simulator, Histories) {
 test "the figures are what asking `path` at every moment gives" (seed: u32) {
   (simulator, histories) = after_trouble(seed)
   watch = simulator.watch else panic("it's being watched")
-  for flow, history in histories { expect_figures(watch.tally(flow, simulator.now), history) }
+  for flow, history in histories { expect_figures(watch.figures(flow, simulator.now), history) }
 }
 
 // What follows the percentage in the first line of `outages`.
